@@ -1,0 +1,138 @@
+// The write-ahead log. It has a header, and then for each transaction the pages that it changed and
+// a commit record. Each of those fills one slot of a page's size, so a torn write can't reach into
+// an earlier transaction.
+import io
+import splitmix
+import ./page { Damaged }
+
+// The header and the commit records are sealed like pages, with numbers that no page has.
+const header_number: page.Number = 0xffff_fffe
+const commit_number: page.Number = 0xffff_ffff
+
+// Offsets in both kinds of record, in the header, and in a commit record.
+const salt_at = 0
+const base_pages_at = 8
+const first_slot_at = 8
+const digest_at = 16
+
+pub type RedoLog {
+  file: io.File,
+  // Tells this log's commits from an older log's, whose blocks a power cut may bring back.
+  salt: u64,
+  // How many pages the store had when the log began. The log has every page past those.
+  pub readonly base_pages: u32,
+  // The slot of each page's latest committed version.
+  committed: Map<page.Number, Int> = Map(),
+  // The slot after the last commit record, where the open transaction begins.
+  pub readonly end: Int = 1,
+  pending: Map<page.Number, Written> = Map(),
+}
+
+data Written { slot: Int, checksum: u64 }
+
+// Starts an empty log, in place of any other.
+pub fn create(path: Path, base_pages: u32) -> RedoLog {
+  salt = Random.bytes(8).load_le64(0)
+  var header = page.blank()
+  header.store_le64(salt_at, salt)
+  header.store_le32(base_pages_at, base_pages)
+  page.seal(edit header, header_number)
+  io.save(path, header)
+  RedoLog { file: io.open_to_write(path, create: false), salt, base_pages }
+}
+
+// Opens the log that an earlier run left, if it left one, to read its committed pages.
+pub fn open(path: Path) -> RedoLog? {
+  file = io.open(path) catch io.Error { reason: :missing, .. } { return none }
+  var bytes = page.blank()
+  if file.read_at(0, edit bytes) < page.size or page.sealed_number(bytes) != header_number {
+    fail Damaged { what: "the log has no header" }
+  }
+
+  slots = file.size() / page.size
+  var log = RedoLog {
+    file,
+    salt: bytes.load_le64(salt_at),
+    base_pages: bytes.load_le32(base_pages_at),
+  }
+
+  for slot in 1..slots {
+    _ = log.file.read_at(slot * page.size, edit bytes)
+    log.replay(slot, bytes)
+  }
+
+  log.pending.clear()
+  log
+}
+
+fn RedoLog.replay(edit self, slot: Int, bytes: [u8]) {
+  // A torn page is left out, and so the digest of its transaction won't match.
+  number = page.sealed_number(bytes) else return
+  if number != commit_number {
+    @pending[number] = Written { slot, checksum: page.checksum(bytes) }
+  } else if bytes.load_le64(salt_at) == @salt {
+    // A transaction begins once the one before it is synced, so no crash can tear that one.
+    if bytes.load_le64(first_slot_at) != u64(@end) {
+      fail Damaged { what: "a commit in the middle of the log can't be read" }
+    }
+
+    if bytes.load_le64(digest_at) == @digest() { @accept_pending() }
+  }
+}
+
+// Reads the latest version of a page, and returns false if the log has none.
+pub fn RedoLog.read(self, number: page.Number, edit bytes: [u8]) -> Bool {
+  slot = @pending.get(number)?.slot else @committed.get(number) else return false
+  if @file.read_at(slot * page.size, edit bytes) < page.size
+      or page.sealed_number(bytes) != number {
+    fail Damaged { what: "page {number} can't be read from the log" }
+  }
+
+  true
+}
+
+// Adds a sealed page to the open transaction. A page that's written again keeps its slot, so a
+// transaction is never larger than the store.
+pub fn RedoLog.write(edit self, number: page.Number, bytes: [u8]) {
+  slot = @pending.get(number)?.slot else @next_slot()
+  @file.write_at(slot * page.size, bytes)
+  @pending[number] = Written { slot, checksum: page.checksum(bytes) }
+}
+
+// Makes the open transaction durable.
+pub fn RedoLog.commit(edit self) {
+  var record = page.blank()
+  record.store_le64(salt_at, @salt)
+  record.store_le64(first_slot_at, u64(@end))
+  record.store_le64(digest_at, @digest())
+  page.seal(edit record, commit_number)
+  @file.write_at(@next_slot() * page.size, record)
+  @file.sync()
+  @accept_pending()
+}
+
+pub fn RedoLog.roll_back(edit self) { @pending.clear() }
+
+pub fn RedoLog.committed_pages(self) -> List<page.Number> { @committed.keys().sorted() }
+
+// Saves the committed part as a new file. Syncing an earlier run's log wouldn't make it durable:
+// if that run's own sync failed, its bytes still read back, but no later sync saves them.
+pub fn RedoLog.save_again(self, path: Path) {
+  io.save_with(path, add => @file.read_with(max_bytes: @end * page.size, add))
+}
+
+fn RedoLog.next_slot(self) -> Int { @end + @pending.size }
+
+// Covers every page of the open transaction, since a power cut can keep its commit record and lose
+// a page, or keep an earlier version of one.
+fn RedoLog.digest(self) -> u64 {
+  var digest = @salt
+  for _, written in @pending { digest = splitmix.mix(digest ^ written.checksum) }
+  digest
+}
+
+fn RedoLog.accept_pending(edit self) {
+  for number, written in @pending { @committed[number] = written.slot }
+  @end = @next_slot() + 1
+  @pending.clear()
+}
