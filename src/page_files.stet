@@ -1,0 +1,100 @@
+// The two files in a store's folder. `pages` has each page at its own position, and `log` has the
+// changes that haven't been copied there yet. A run that ends normally leaves no log.
+import io
+import ./page { Damaged }
+import ./redo_log { RedoLog }
+
+// Readers share a store, and any other run has it alone.
+pub type Access = reading | writing | creating
+
+pub type OpenError = no_store | store_exists
+
+pub type PageFiles {
+  folder: Path,
+  // This handle holds the store's lock.
+  pages: io.File,
+  log: RedoLog?,
+}
+
+// Waits for the store's lock, and opens it as of its last commit.
+pub fn open(folder: Path, access: Access) -> PageFiles {
+  pages = open_pages(folder, access) catch io.Error { reason: :missing, .. } {
+    fail OpenError.no_store
+  }
+
+  pages.lock(shared: access is :reading)
+  var files = PageFiles { folder, pages, log: redo_log.open(log_path(folder)) }
+  if access is not :reading { files.recover() }
+
+  is_blank = files.pages.size() == 0 and files.logged_pages() == 0
+  if access is :creating and not is_blank { fail OpenError.store_exists }
+  if access is not :creating and is_blank { fail OpenError.no_store }
+  files
+}
+
+fn open_pages(folder: Path, access: Access) -> io.File {
+  path: Path = "{folder}/pages"
+  match access {
+    :reading => io.open(path)
+    :writing => io.open_to_write(path, create: false)
+    :creating => {
+      io.make_folders(folder)
+      io.open_to_write(path)
+    }
+  }
+}
+
+fn log_path(folder: Path) -> Path { "{folder}/log" }
+
+fn PageFiles.recover(edit self) {
+  if @log is some(log) and @logged_pages() > 0 { log.save_again(log_path(@folder)) }
+  @checkpoint()
+}
+
+pub fn PageFiles.read(self, number: page.Number, edit bytes: [u8]) {
+  if @log is some(log) and log.read(number, edit bytes) { return }
+  size = @pages.read_at(Int(number) * page.size, edit bytes)
+  if size < page.size or page.sealed_number(bytes) != number {
+    fail Damaged { what: "page {number} is missing or fails its checksum" }
+  }
+}
+
+// Seals a page, and adds it to the open transaction.
+pub fn PageFiles.write(edit self, number: page.Number, edit bytes: [u8]) {
+  if @log is none {
+    @log = redo_log.create(log_path(@folder), u32(@pages.size() / page.size))
+  }
+
+  edit log = @log else panic("the log was just created")
+  page.seal(edit bytes, number)
+  log.write(number, bytes)
+}
+
+pub fn PageFiles.commit(edit self) {
+  if edit @log is some(log) { log.commit() }
+}
+
+// The size of the log's committed transactions.
+pub fn PageFiles.logged_pages(self) -> Int {
+  if @log is some(log) { log.end - 1 } else { 0 }
+}
+
+// Copies the committed pages to their own positions, and removes the log. That discards the open
+// transaction. If it's cut short, the log is still there to do it again.
+pub fn PageFiles.checkpoint(edit self) {
+  edit log = @log else return
+  log.roll_back()
+
+  // A block that was added to the file before a failed sync is never saved, even if it's written
+  // again, so any that an earlier try added have to be cut off.
+  @pages.resize(Int(log.base_pages) * page.size)
+  var bytes = page.blank()
+  for number in log.committed_pages() {
+    if not log.read(number, edit bytes) { panic("the log has each page that it lists") }
+    @pages.write_at(Int(number) * page.size, bytes)
+  }
+
+  @pages.sync()
+  io.remove(log_path(@folder))
+  @log = none
+}

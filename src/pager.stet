@@ -1,0 +1,162 @@
+// A cache of a fixed number of pages over a store's files, and the allocation of those pages. A
+// transaction may be larger than the cache, since an evicted page goes to the log.
+import io
+import ./page { Damaged }
+import ./page_files { Access, PageFiles }
+
+// Page 0 is the header. The last character of its mark is the version of the format.
+pub const header_page: page.Number = 0
+const mark = "buildable pages1"
+const page_count_at = 16
+const first_free_at = 20
+
+// Nodes have 32-bit ids, which reach 64 GiB of pages.
+pub const max_pages = 1 << 24
+
+pub type CachePages = Int where it >= 1
+
+pub data StoreFull {}
+
+pub type Pager {
+  files: PageFiles,
+  capacity: CachePages,
+  frames: List<Frame> = [],
+  // For each page, one more than the index of its frame, or 0 if it isn't cached.
+  frame_of: List<u32> = [],
+  // The pages that have changed since they were last written.
+  dirty: Set<page.Number> = Set(),
+  // The next frame that the clock algorithm considers for eviction.
+  hand: Size = 0,
+}
+
+data Frame { number: page.Number, bytes: List<u8>, is_dirty: Bool = false, was_used: Bool = true }
+
+pub fn open(folder: Path, access: Access, capacity: CachePages) -> Pager {
+  var pager = Pager { files: page_files.open(folder, access), capacity }
+  if access is :creating {
+    edit header = pager.overwrite(header_page)
+    header[..mark.size].copy_from(mark)
+    header.store_le32(page_count_at, 1)
+  } else if not pager.view(header_page, bytes => bytes.starts_with(mark)) {
+    fail Damaged { what: "its format isn't one that this version knows" }
+  }
+
+  pager
+}
+
+pub fn Pager.view<T: Owned>(edit self, number: page.Number, look: fn([u8]) -> T) -> T {
+  index = @find(number) else @load(number)
+  look(@frames[index].bytes)
+}
+
+pub fn Pager.change(edit self, number: page.Number) -> edit [u8] fails Damaged | io.Error {
+  index = @find(number) else @load(number)
+  if not @frames[index].is_dirty {
+    @frames[index].is_dirty = true
+    @dirty.add(number)
+  }
+
+  @frames[index].bytes
+}
+
+// Like `change`, but the page starts as zeros, and isn't read.
+fn Pager.overwrite(edit self, number: page.Number) -> edit [u8] fails Damaged | io.Error {
+  if @find(number) is some(index) {
+    @frames[index].bytes.fill(0)
+  } else {
+    _ = @admit(Frame { number, bytes: page.blank() })
+  }
+
+  @change(number)
+}
+
+pub fn Pager.page_count(edit self) -> u32 {
+  @view(header_page, bytes => bytes.load_le32(page_count_at))
+}
+
+// Returns a page of zeros.
+pub fn Pager.allocate(edit self) -> page.Number {
+  var number = @first_free()
+  if number != 0 {
+    next = @next_free(number)
+    @change(header_page).store_le32(first_free_at, next)
+  } else {
+    number = @page_count()
+    if number >= max_pages { fail StoreFull {} }
+    @change(header_page).store_le32(page_count_at, number + 1)
+  }
+
+  _ = @overwrite(number)
+  number
+}
+
+pub fn Pager.free(edit self, number: page.Number) {
+  next = @first_free()
+  @overwrite(number).store_le32(0, next)
+  @change(header_page).store_le32(first_free_at, number)
+}
+
+// The free pages are in a linked list, which ends with 0.
+pub fn Pager.first_free(edit self) -> page.Number {
+  @view(header_page, bytes => bytes.load_le32(first_free_at))
+}
+
+pub fn Pager.next_free(edit self, number: page.Number) -> page.Number {
+  @view(number, bytes => bytes.load_le32(0))
+}
+
+// Makes every change since the last commit durable, all at once.
+pub fn Pager.commit(edit self) {
+  for number in @dirty.keys() { @write_out(@frame_of[number] - 1) }
+  @files.commit()
+}
+
+// Empties the log if it has outgrown the cache. Call this only just after a commit.
+pub fn Pager.trim_log(edit self) {
+  if @files.logged_pages() > @capacity { @files.checkpoint() }
+}
+
+// Discards whatever wasn't committed, and empties the log.
+pub fn Pager.close(take self) { @files.checkpoint() }
+
+fn Pager.find(edit self, number: page.Number) -> Size? {
+  entry = try @frame_of.get(number)
+  if entry == 0 { return none }
+  @frames[entry - 1].was_used = true
+  Int(entry - 1)
+}
+
+fn Pager.load(edit self, number: page.Number) -> Size {
+  var bytes = page.blank()
+  @files.read(number, edit bytes)
+  @admit(Frame { number, bytes })
+}
+
+fn Pager.admit(edit self, take frame: Frame) -> Size {
+  number = frame.number
+  index = if @frames.size < @capacity { @frames.size } else { @evict() }
+  if index == @frames.size { @frames.push(frame) } else { @frames[index] = frame }
+  @frame_of.grow_to(Int(number) + 1, 0)
+  @frame_of[number] = u32(index + 1)
+  index
+}
+
+fn Pager.evict(edit self) -> Size {
+  while @frames[@hand].was_used {
+    @frames[@hand].was_used = false
+    @hand = (@hand + 1) % @frames.size
+  }
+
+  index = @hand
+  @hand = (@hand + 1) % @frames.size
+  if @frames[index].is_dirty { @write_out(index) }
+  @frame_of[@frames[index].number] = 0
+  index
+}
+
+fn Pager.write_out(edit self, index: Size) {
+  edit frame = @frames[index]
+  @files.write(frame.number, edit frame.bytes)
+  frame.is_dirty = false
+  @dirty.swap_remove(frame.number)
+}

@@ -1,0 +1,104 @@
+import system { FakeDisk }
+
+with Fs, Disk, FileInfo, FileControl = FakeDisk.new()
+
+// Commits a version of a store: each has two more pages than the last, all filled with its number.
+fn Pager.commit_version(edit self, version: u8) {
+  for _ in 0..2 { _ = @allocate() }
+  for number in 1..@page_count() { @change(number).fill(version) }
+  @commit()
+}
+
+fn Pager.is_filled(edit self, number: page.Number, byte: u8) -> Bool {
+  @view(number, bytes => bytes[..page.payload_size] == List.filled(page.payload_size, byte))
+}
+
+// Reads the store, and expects it to be all of one version.
+fn stored_version() -> u8 {
+  var pager = open("store", :reading, 2)
+  version = u8(pager.page_count() / 2)
+  for number in 1..pager.page_count() {
+    is_current = pager.is_filled(number, version)
+    expect is_current
+  }
+
+  version
+}
+
+fn create_version_1() {
+  var pager = open("store", :creating, 2)
+  pager.commit_version(1)
+  pager.close()
+}
+
+test "a store exists once its first commit is made" {
+  expect open("store", :reading, 1) fails page_files.OpenError.no_store
+  _ = open("store", :creating, 1)
+  expect open("store", :writing, 1) fails page_files.OpenError.no_store
+  create_version_1()
+  expect open("store", :creating, 1) fails page_files.OpenError.store_exists
+  expect stored_version() == 1 and io.list_names("store") == ["pages"]
+}
+
+test "changes that overflow the cache are read back, and are lost unless they're committed" {
+  create_version_1()
+  var pager = open("store", :writing, 1)
+  for number in [u32(1), 2] { pager.change(number).fill(9) }
+  for number in [u32(1), 2] { expect pager.is_filled(number, 9) }
+  pager.close()
+  expect stored_version() == 1
+}
+
+test "freed pages are used again, as zeros" {
+  create_version_1()
+  var pager = open("store", :writing, each(1, 8))
+  pager.free(1)
+  pager.free(2)
+  for expected in [u32(2), 1, 3] {
+    expect pager.allocate() == expected
+    expect pager.is_filled(expected, 0)
+  }
+}
+
+// Commits two more versions unless the disk fails, and returns the last that's known to be saved.
+fn advance(from: u8) -> u8 {
+  var saved = from
+  {
+    var pager = open("store", :writing, 2)
+    for version in from + 1..=from + 2 {
+      pager.commit_version(version)
+      saved = version
+    }
+
+    pager.close()
+  } catch io.Error(_) {}
+
+  saved
+}
+
+test "a power cut at any write keeps whole commits, and all that were acknowledged" {
+  create_version_1()
+  Disk.garbles_torn_writes = true
+  Disk.shows_freed_blocks = true
+  Disk.power_loss_after = each(0..40)
+  saved = advance(1)
+  Disk.restart(each(0..6))
+  expect saved <= stored_version() <= saved + 1
+}
+
+test "what recovery finds after a failed write or sync survives a power cut" {
+  create_version_1()
+  Fs.failing_changes = [each(0..40)]
+  saved = advance(1)
+  Fs.failing_changes = []
+  open("store", :writing, 2).close()
+  found = stored_version()
+  Disk.restart(each(0..3))
+  expect saved <= found and stored_version() == found
+}
+
+test "a damaged page is reported" {
+  create_version_1()
+  io.open_to_write("store/pages").write_at(each(0..3) * page.size + 100, "rot")
+  expect stored_version() fails Damaged { .. }
+}
