@@ -1,0 +1,35 @@
+const options: Map<Text, OptionId> = Map.of_pairs([("a", 0), ("b", 1), ("notch", 2)])
+
+fn problem(text: Str) -> Text {
+  _ = parse_lines(text, options) catch e { return "{e.line}:{e.column} {e.message}" }
+  "parsed"
+}
+
+test "not binds tightest, then and, then or, then the relations" {
+  (a, b, notch) = (Rule.option(0), Rule.option(1), Rule.option(2))
+  expect parse("not a and b or notch requires a or b", options)
+    == :related(:requires, :any_of([:all_of([:negation(a), b]), notch]), :any_of([a, b]))
+  expect parse("not (a iff not not b)", options) == :negation(:related(:iff, a, b))
+  expect parse("one_of(a, at_most_one (b,notch)) # why", options)
+    == :one_of([a, :at_most_one([b, notch])])
+}
+
+test problem {
+  "# motors\n\na excludes b # by law\r\n" => "parsed"
+  "a\n\nb and c"                          => "3:7 no option is named c"
+  "a and"                                 => "1:6 expected an option"
+  "a or or b"                             => "1:6 expected an option"
+  "one_of()"                              => "1:8 expected an option"
+  "(a"                                    => "1:3 expected `)`"
+  "a iff b iff a"                         => "1:9 expected the end"
+}
+
+expect problem("(".repeat(100_000)).ends_with("the rule is nested too deeply")
+
+test is_name {
+  "motor.750w-b_2" => true
+  ""               => false
+  "and"            => false
+  "-a"             => false
+  "a b"            => false
+}
