@@ -75,6 +75,16 @@ pub fn Diagram.level_of(edit self, id: NodeId) -> Size {
   @levels[option]
 }
 
+// Where each answer about an option leads, from a node that's at its level or below.
+pub fn Diagram.split(edit self, id: NodeId, option: OptionId) -> Branches {
+  if not node.is_end(id) {
+    found = @get(id)
+    if found.option == option { return found.branches }
+  }
+
+  Branches { no: id, yes: id }
+}
+
 // Returns the node that asks this question, and makes it if there's none. A new node has no
 // references yet, so the caller has to retain it, or make it a branch of another.
 pub fn Diagram.find_or_make(edit self, option: OptionId, branches: Branches) -> NodeId {
