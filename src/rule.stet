@@ -40,12 +40,14 @@ pub fn parse(text: Str, options: Map<Text, OptionId>) -> Rule {
   parsed
 }
 
-// Parses a rule on each line, apart from those that are blank or have only a comment.
-pub fn parse_lines(text: Str, options: Map<Text, OptionId>) -> List<Rule> {
-  var rules = List<Rule>()
+// Parses a rule on each line, apart from those that are blank or have only a comment. Returns
+// each with its line's number.
+pub fn parse_lines(text: Str, options: Map<Text, OptionId>) -> List<(Int, Rule)> {
+  var rules = List<(Int, Rule)>()
   for index, line in text.lines() {
     if line.cut('#').0.is_blank() { continue }
-    rules.push(parse(line, options) catch e { fail scan.ParseError { ..e, line: index + 1 } })
+    parsed = parse(line, options) catch e { fail scan.ParseError { ..e, line: index + 1 } }
+    rules.push((index + 1, parsed))
   }
 
   rules

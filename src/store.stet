@@ -1,0 +1,129 @@
+// The engine: a diagram, the names of its options, and the roots that hold it. A change lasts only
+// once it's committed. After any failure, close the store, which discards the rest.
+import big { Nat }
+import bytes { Bytes }
+import ./audit
+import ./blob
+import ./diagram { Diagram }
+import ./logic
+import ./node { NodeId, OptionId }
+import ./page { Damaged }
+import ./page_files { Access }
+import ./pager { CachePages }
+import ./query { Choice }
+import ./rule
+
+const catalog_page: page.Number = diagram.shape_page + 1
+
+data Catalog {
+  // These are in the order that they were declared, which is that of their ids.
+  options: Map<Text, OptionId> = Map(),
+  // The root of the combinations that all the rules allow.
+  current: NodeId = node.allowed,
+}
+
+Catalog is Bytes { is_saved = true }
+
+pub type Store { graph: Diagram, catalog: Catalog }
+
+// Which models a query is about.
+pub data Selection { having: List<Text> = [], lacking: List<Text> = [] }
+
+pub type Refusal =
+  | bad_name(Text)
+  | option_exists(Text)
+  | unknown_option(Text)
+  | picked_both_ways(Text)
+  | no_model_left(line: Int)
+
+pub Refusal is Shown {
+  fn text(self) -> Text {
+    match self {
+      :bad_name(name) =>
+        "\"{name}\" can't be a name: use letters, digits and _ . - and no word of the rule language"
+      :option_exists(name) => "there's already an option named {name}"
+      :unknown_option(name) => "no option is named {name}"
+      :picked_both_ways(name) => "a model can't be both with and without {name}"
+      :no_model_left(line) => "line {line}: this rule would leave no valid model"
+    }
+  }
+}
+
+pub fn open(folder: Path, access: Access, cache: CachePages) -> Store {
+  pages = pager.open(folder, access, cache)
+  if access is :creating {
+    var graph = diagram.create(pages)
+    if graph.pages.allocate() != catalog_page { panic("a new diagram has one page") }
+    return Store { graph, catalog: Catalog {} }
+  }
+
+  var graph = diagram.open(pages)
+  saved = blob.load(edit graph.pages, catalog_page)
+  catalog = bytes.try_decode<Catalog>(saved) else fail Damaged { what: "its names can't be read" }
+  if catalog.options.size != graph.option_count() {
+    fail Damaged { what: "its names don't match its levels" }
+  }
+
+  Store { graph, catalog }
+}
+
+pub fn Store.commit(edit self) {
+  blob.save(edit @graph.pages, catalog_page, bytes.encode(@catalog))
+  @graph.commit()
+}
+
+pub fn Store.close(take self) { (take @graph).close() }
+
+pub fn Store.node_count(self) -> Int { @graph.node_count() }
+
+pub fn Store.page_count(edit self) -> Int { @graph.pages.page_count() }
+
+pub fn Store.declare(edit self, names: [Text]) {
+  for name in names {
+    if not rule.is_name(name) { fail Refusal.bad_name(name) }
+    if @catalog.options.has(name) { fail Refusal.option_exists(name) }
+    @catalog.options[name] = @graph.add_option()
+  }
+}
+
+// Adds the rule on each line.
+pub fn Store.add_rules(edit self, text: Str) {
+  for (line, added) in rule.parse_lines(text, @catalog.options) {
+    root = logic.constrain(edit @graph, @catalog.current, added)
+    if root == node.forbidden { fail Refusal.no_model_left(line) }
+    @graph.release(replace(edit @catalog.current, root))
+  }
+}
+
+pub fn Store.count(edit self, selection: Selection) -> Nat {
+  picks = @picks(selection)
+  query.count(edit @graph, @catalog.current, picks)
+}
+
+// Returns each option's name and the choice that's left for it, or none if there's no valid model.
+pub fn Store.choices(edit self, selection: Selection) -> List<(Text, Choice)>? {
+  picks = @picks(selection)
+  found = try query.choices(edit @graph, @catalog.current, picks)
+  @catalog.options.map((name, option) => (Text(name), found[option]))
+}
+
+pub fn Store.verify(edit self) {
+  own_pages = blob.page_numbers(edit @graph.pages, catalog_page)
+  audit.verify(edit @graph, [@catalog.current], own_pages)
+}
+
+fn Store.picks(self, selection: Selection) -> List<Bool?> {
+  var picks = List<Bool?>.filled(@catalog.options.size, none)
+  for name in selection.having { picks[@option_named(name)] = true }
+  for name in selection.lacking {
+    option = @option_named(name)
+    if picks[option] == true { fail Refusal.picked_both_ways(name) }
+    picks[option] = false
+  }
+
+  picks
+}
+
+fn Store.option_named(self, name: Str) -> OptionId {
+  @catalog.options.get(name) else fail Refusal.unknown_option(name)
+}
