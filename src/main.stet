@@ -25,18 +25,27 @@ type Command =
   | load(file: cli.FileOrDash)  // add the rule on each line of a file
   | count(Filter)               // print the number of valid models
   | choices(Filter)             // list each option as open, yes or no
+  | save(name: Text)            // keep the combinations that are allowed now as a reference
+  | restore(name: Text)         // replace the current rules with a reference's
+  | drop(name: Text)            // remove a reference
+  | references                  // list each reference and its root node
   | check                       // verify every page, node and reference count
 
 type Words = List<Text> where it.size > 0
 
 data Filter {
+  at: Text?,            // ask about a saved reference, and not the current rules
   having: List<Text>,   // only models that have this option
   lacking: List<Text>,  // only models that lack this option
 }
 
-Filter is cli.Cli { having as "--with OPTION", lacking as "--without OPTION" }
+Filter is cli.Cli {
+  at as "--at REFERENCE", having as "--with OPTION", lacking as "--without OPTION"
+}
 
-fn Filter.selection(self) -> Selection { Selection { having: @having, lacking: @lacking } }
+fn Filter.selection(self) -> Selection {
+  Selection { reference: @at, having: @having, lacking: @lacking }
+}
 
 data NoModel {}
 
@@ -88,6 +97,12 @@ fn run(target: Target, command: Command) {
       choices = target.read((edit engine) => engine.choices(filter.selection()))
         else fail NoModel {}
       for (name, choice) in choices { Console.print("{name} {describe(choice)}") }
+    }
+    :save(name) => target.change((edit engine) => engine.save(name))
+    :restore(name) => target.change((edit engine) => engine.restore(name))
+    :drop(name) => target.change((edit engine) => engine.drop(name))
+    :references => for (name, root) in target.read((edit engine) => engine.references()) {
+      Console.print("{name} {root}")
     }
     :check => Console.print(target.read((edit engine) => verify(edit engine)))
   }

@@ -41,6 +41,28 @@ test "rules narrow the count and the choices" with scenarios {
   })
 }
 
+test "a reference keeps its answers through later rules and options" with scenarios {
+  with_scooters(() => {
+    choices = models("choices")
+    _ = models("save spring")
+    _ = models("declare bell")
+    _ = models("rule 'eu and bell'")
+    expect models("count") == "2\n"
+    expect models("count --at spring") == "5\n" and models("choices --at spring") == choices
+    expect run_command("s save spring") == refusal("there's already a reference named spring")
+    expect run_command("s count --at spring --with bell")
+      == refusal("bell was declared after that reference was saved")
+
+    _ = models("restore spring")
+    expect models("references").starts_with("spring ")
+    _ = models("drop spring")
+    expect models("count") == "10\n" and models("references") == ""
+    expect run_command("s {each("drop", "restore", "count --at")} spring")
+      == refusal("no reference is named spring")
+    expect models("check").starts_with("ok: 5 nodes in ")
+  })
+}
+
 test "a refused command says why, and changes nothing" with scenarios {
   with_scooters(() => {
     before = read_file_bytes("s/pages")

@@ -20,19 +20,26 @@ data Catalog {
   options: Map<Text, OptionId> = Map(),
   // The root of the combinations that all the rules allow.
   current: NodeId = node.allowed,
+  references: Map<Text, Reference> = Map(),
 }
+
+// A root as it was once saved. It covers only the options that had been declared by then.
+data Reference { root: NodeId, option_count: Size }
 
 Catalog is Bytes { is_saved = true }
 
 pub type Store { graph: Diagram, catalog: Catalog }
 
-// Which models a query is about.
-pub data Selection { having: List<Text> = [], lacking: List<Text> = [] }
+// Which models a query is about: those of a saved reference, or else of the current rules.
+pub data Selection { reference: Text? = none, having: List<Text> = [], lacking: List<Text> = [] }
 
 pub type Refusal =
   | bad_name(Text)
   | option_exists(Text)
   | unknown_option(Text)
+  | later_option(Text)
+  | reference_exists(Text)
+  | unknown_reference(Text)
   | picked_both_ways(Text)
   | no_model_left(line: Int)
 
@@ -43,6 +50,9 @@ pub Refusal is Shown {
         "\"{name}\" can't be a name: use letters, digits and _ . - and no word of the rule language"
       :option_exists(name) => "there's already an option named {name}"
       :unknown_option(name) => "no option is named {name}"
+      :later_option(name) => "{name} was declared after that reference was saved"
+      :reference_exists(name) => "there's already a reference named {name}"
+      :unknown_reference(name) => "no reference is named {name}"
       :picked_both_ways(name) => "a model can't be both with and without {name}"
       :no_model_left(line) => "line {line}: this rule would leave no valid model"
     }
@@ -95,28 +105,74 @@ pub fn Store.add_rules(edit self, text: Str) {
   }
 }
 
+// Keeps the combinations that are allowed now, under a name.
+pub fn Store.save(edit self, name: Str) {
+  if not rule.is_name(name) { fail Refusal.bad_name(name) }
+  if @catalog.references.has(name) { fail Refusal.reference_exists(name) }
+  @graph.retain(@catalog.current)
+  @catalog.references[name] = @current()
+}
+
+// Goes back to a reference's combinations, in place of the current rules.
+pub fn Store.restore(edit self, name: Str) {
+  root = @reference_named(name).root
+  @graph.retain(root)
+  @graph.release(replace(edit @catalog.current, root))
+}
+
+pub fn Store.drop(edit self, name: Str) {
+  root = @reference_named(name).root
+  @catalog.references.retain((other, _) => other != name)
+  @graph.release(root)
+}
+
+// Returns each reference's name and root, in the order that they were saved.
+pub fn Store.references(self) -> List<(Text, NodeId)> {
+  @catalog.references.map((name, reference) => (Text(name), reference.root))
+}
+
 pub fn Store.count(edit self, selection: Selection) -> Nat {
-  picks = @picks(selection)
-  query.count(edit @graph, @catalog.current, picks)
+  subject = @subject_of(selection)
+  picks = @picks(subject, selection)
+  query.count(edit @graph, subject.root, picks)
 }
 
 // Returns each option's name and the choice that's left for it, or none if there's no valid model.
 pub fn Store.choices(edit self, selection: Selection) -> List<(Text, Choice)>? {
-  picks = @picks(selection)
-  found = try query.choices(edit @graph, @catalog.current, picks)
-  @catalog.options.map((name, option) => (Text(name), found[option]))
+  subject = @subject_of(selection)
+  picks = @picks(subject, selection)
+  found = try query.choices(edit @graph, subject.root, picks)
+  var named = @catalog.options.map((name, option) => (Text(name), found[option]))
+  named.truncate(subject.option_count)
+  named
 }
 
 pub fn Store.verify(edit self) {
   own_pages = blob.page_numbers(edit @graph.pages, catalog_page)
-  audit.verify(edit @graph, [@catalog.current], own_pages)
+  roots = @catalog.references.map((_, reference) => reference.root) + [@catalog.current]
+  audit.verify(edit @graph, roots, own_pages)
 }
 
-fn Store.picks(self, selection: Selection) -> List<Bool?> {
-  var picks = List<Bool?>.filled(@catalog.options.size, none)
-  for name in selection.having { picks[@option_named(name)] = true }
+fn Store.current(self) -> Reference {
+  Reference { root: @catalog.current, option_count: @catalog.options.size }
+}
+
+fn Store.reference_named(self, name: Str) -> Reference {
+  @catalog.references.get(name) else fail Refusal.unknown_reference(name)
+}
+
+fn Store.subject_of(self, selection: Selection) -> Reference {
+  if selection.reference is some(name) { @reference_named(name) } else { @current() }
+}
+
+fn Store.picks(self, subject: Reference, selection: Selection) -> List<Bool?> {
+  var picks = List<Bool?>.filled(subject.option_count, none)
+
+  // Its nodes never ask about later options, so fixing those just keeps them out of the count.
+  picks.grow_to(@catalog.options.size, false)
+  for name in selection.having { picks[@option_named(subject, name)] = true }
   for name in selection.lacking {
-    option = @option_named(name)
+    option = @option_named(subject, name)
     if picks[option] == true { fail Refusal.picked_both_ways(name) }
     picks[option] = false
   }
@@ -124,6 +180,8 @@ fn Store.picks(self, selection: Selection) -> List<Bool?> {
   picks
 }
 
-fn Store.option_named(self, name: Str) -> OptionId {
-  @catalog.options.get(name) else fail Refusal.unknown_option(name)
+fn Store.option_named(self, subject: Reference, name: Str) -> OptionId {
+  option = @catalog.options.get(name) else fail Refusal.unknown_option(name)
+  if option >= subject.option_count { fail Refusal.later_option(name) }
+  option
 }
