@@ -7,6 +7,8 @@ import ./page { Damaged }
 import ./pager { Pager }
 import ./unique_table { Entry, UniqueTable }
 
+part swap
+
 // The first page after the header begins the blob that holds the Shape.
 pub const shape_page: page.Number = 1
 

@@ -1,5 +1,6 @@
 import system { FakeDisk }
-import ./fixtures { new_diagram }
+import ./audit
+import ./fixtures { Formula, UpperLevel, allowed_from, build_formula, combinations, new_diagram }
 
 with Fs, Disk, FileInfo, FileControl = FakeDisk.new()
 
@@ -31,4 +32,26 @@ test "a node lasts until its last reference is released" {
   expect graph.node_count() == 2 and graph.get(common).references == 1
   graph.release(either)
   expect graph.node_count() == 0
+}
+
+type Swaps = List<UpperLevel> where it.size <= 20
+
+test "swaps keep every root's combinations, and undoing them restores the size" (
+  formula: Formula,
+  seed: u16,
+  swaps: Swaps,
+) {
+  var graph = new_diagram(6)
+  formulas = [formula, :listed(seed), :either(formula, :listed(seed))]
+  roots = formulas.map(source => build_formula(edit graph, source))
+  expected = formulas.map(source => combinations.filter(combination => source.allows(combination)))
+  size = graph.node_count()
+  for level in swaps {
+    graph.swap(level)
+    expect roots.map(root => allowed_from(edit graph, root)) == expected
+    audit.verify(edit graph, roots, [])
+  }
+
+  for level in reverse swaps { graph.swap(level) }
+  expect graph.node_count() == size
 }

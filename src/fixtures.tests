@@ -15,6 +15,9 @@ pub fn new_diagram(option_count: Int) -> Diagram {
 // The model has six options, and a combination is a number with a bit for each.
 pub type Letter = a | b | c | d | e | f
 
+// A level that has another below it.
+pub type UpperLevel = Int where 0 <= it < 5
+
 pub const combinations: List<Int> = List.filled_by(64, combination => combination)
 
 pub const letter_ids: Map<Text, u32> =

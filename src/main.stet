@@ -29,6 +29,8 @@ type Command =
   | restore(name: Text)         // replace the current rules with a reference's
   | drop(name: Text)            // remove a reference
   | references                  // list each reference and its root node
+  | order                       // list the options as they're asked, with their node counts
+  | swap(option: Text)          // swap an option with the one that's asked next
   | check                       // verify every page, node and reference count
 
 type Words = List<Text> where it.size > 0
@@ -104,6 +106,10 @@ fn run(target: Target, command: Command) {
     :references => for (name, root) in target.read((edit engine) => engine.references()) {
       Console.print("{name} {root}")
     }
+    :order => for (name, size) in target.read((edit engine) => engine.order()) {
+      Console.print("{name} {size}")
+    }
+    :swap(option) => target.change((edit engine) => engine.swap(option))
     :check => Console.print(target.read((edit engine) => verify(edit engine)))
   }
 }

@@ -63,6 +63,19 @@ test "a reference keeps its answers through later rules and options" with scenar
   })
 }
 
+test "a swap changes the order, and leaves references where they are" with scenarios {
+  with_scooters(() => {
+    _ = models("save spring")
+    references = models("references")
+    expect models("order") == "small 1\neu 1\nbrakes 1\nlarge 2\n"
+    _ = models("swap small")
+    expect models("order") == "eu 1\nsmall 2\nbrakes 1\nlarge 2\n"
+    expect models("references") == references and models("count --at spring") == "5\n"
+    expect run_command("s swap large")
+      == refusal("large is asked last, so there's nothing to swap it with")
+  })
+}
+
 test "a refused command says why, and changes nothing" with scenarios {
   with_scooters(() => {
     before = read_file_bytes("s/pages")

@@ -1,14 +1,19 @@
 import system { FakeDisk }
-import ./fixtures { Formula, Letter, build_formula, combinations, new_diagram }
+import ./fixtures { Formula, Letter, UpperLevel, build_formula, combinations, new_diagram }
 import ./logic
 
 with Fs, Disk, FileInfo, FileControl = FakeDisk.new()
 
 type Picked = List<(Letter, Bool)> where it.size <= 4
 
-test "counts and choices agree with a list of the models" (formula: Formula, picked: Picked) {
+test "counts and choices agree with a list of the models, in any order" (
+  formula: Formula,
+  picked: Picked,
+  swaps: List<UpperLevel>,
+) {
   var graph = new_diagram(6), picks = List<Bool?>.filled(6, none)
   root = build_formula(edit graph, formula)
+  for level in swaps { graph.swap(level) }
   for (letter, answer) in picked { picks[Int(letter)] = answer }
   models = combinations.filter(model => {
     formula.allows(model)

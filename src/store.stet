@@ -41,6 +41,7 @@ pub type Refusal =
   | reference_exists(Text)
   | unknown_reference(Text)
   | picked_both_ways(Text)
+  | nothing_below(Text)
   | no_model_left(line: Int)
 
 pub Refusal is Shown {
@@ -54,6 +55,7 @@ pub Refusal is Shown {
       :reference_exists(name) => "there's already a reference named {name}"
       :unknown_reference(name) => "no reference is named {name}"
       :picked_both_ways(name) => "a model can't be both with and without {name}"
+      :nothing_below(name) => "{name} is asked last, so there's nothing to swap it with"
       :no_model_left(line) => "line {line}: this rule would leave no valid model"
     }
   }
@@ -129,6 +131,19 @@ pub fn Store.drop(edit self, name: Str) {
 // Returns each reference's name and root, in the order that they were saved.
 pub fn Store.references(self) -> List<(Text, NodeId)> {
   @catalog.references.map((name, reference) => (Text(name), reference.root))
+}
+
+// Returns each option's name and its number of nodes, in the order that they're asked.
+pub fn Store.order(self) -> List<(Text, Size)> {
+  names = @catalog.options.keys()
+  @graph.shape.order.map(option => (names[option], @graph.shape.tables[option].size))
+}
+
+// Swaps an option with the one that's asked next.
+pub fn Store.swap(edit self, name: Str) {
+  level = @graph.levels[@option_named(@current(), name)]
+  if level + 1 == @graph.option_count() { fail Refusal.nothing_below(name) }
+  @graph.swap(level)
 }
 
 pub fn Store.count(edit self, selection: Selection) -> Nat {
