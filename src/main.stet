@@ -31,6 +31,7 @@ type Command =
   | references                  // list each reference and its root node
   | order                       // list the options as they're asked, with their node counts
   | swap(option: Text)          // swap an option with the one that's asked next
+  | reorder(Reorder)            // try each option at other levels, and keep the smallest order
   | check                       // verify every page, node and reference count
 
 type Words = List<Text> where it.size > 0
@@ -49,10 +50,14 @@ fn Filter.selection(self) -> Selection {
   Selection { reference: @at, having: @having, lacking: @lacking }
 }
 
+data Reorder {
+  trace: Bool,  // print each swap once it's committed
+}
+
 data NoModel {}
 
-// The store that a command works on. It's locked only during `read` or `change`, so a command that
-// waits for its input or its output doesn't hold others up.
+// The store that a command works on. It's locked only during `read` or `change`, so commands read
+// their input before those, and print their results after.
 data Target { folder: Path, cache: CachePages }
 
 fn Target.read<T: Owned, E>(self, ask: fn(edit Store) -> T fails E) -> T {
@@ -110,8 +115,18 @@ fn run(target: Target, command: Command) {
       Console.print("{name} {size}")
     }
     :swap(option) => target.change((edit engine) => engine.swap(option))
+    :reorder(options) => reorder(target, options)
     :check => Console.print(target.read((edit engine) => verify(edit engine)))
   }
+}
+
+fn reorder(target: Target, options: Reorder) {
+  pass = target.change((edit engine) => engine.reorder((upper, lower, size) => {
+    if options.trace { Console.print("{upper} above {lower}: {nodes(size)}") }
+  }))
+
+  swaps = pass.swaps.with_noun("swap", "swaps")
+  Console.print("{pass.nodes_before} -> {nodes(pass.nodes_after)} after {swaps}")
 }
 
 fn verify(edit engine: Store) -> Text {

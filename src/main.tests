@@ -76,6 +76,18 @@ test "a swap changes the order, and leaves references where they are" with scena
   })
 }
 
+test "reorder shrinks the diagram, and reports each swap" with scenarios {
+  scenarios.run(main, autostart: false, () => {
+    _ = models("init a b c")
+    _ = models("rule 'a iff c' b")
+    printed = models("reorder --trace")
+    expect printed.starts_with("b above a: 4 nodes\na above b: 5 nodes\nc above b: 4 nodes\n")
+    expect printed.ends_with("\n5 -> 4 nodes after 13 swaps\n") and printed.lines().size == 14
+    expect models("order") == "b 1\na 1\nc 2\n"
+    expect models("count") == "2\n"
+  })
+}
+
 test "a refused command says why, and changes nothing" with scenarios {
   with_scooters(() => {
     before = read_file_bytes("s/pages")

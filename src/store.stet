@@ -12,6 +12,7 @@ import ./page_files { Access }
 import ./pager { CachePages }
 import ./query { Choice }
 import ./rule
+import ./sift
 
 const catalog_page: page.Number = diagram.shape_page + 1
 
@@ -144,6 +145,25 @@ pub fn Store.swap(edit self, name: Str) {
   level = @graph.levels[@option_named(@current(), name)]
   if level + 1 == @graph.option_count() { fail Refusal.nothing_below(name) }
   @graph.swap(level)
+}
+
+pub data Pass { nodes_before: Int, nodes_after: Int, swaps: Int }
+
+// Makes a reordering pass, which commits each swap. `on_swap` then gets the options that are now
+// above and below, and the number of nodes.
+pub fn Store.reorder(edit self, on_swap: fn(Str, Str, Int)) -> Pass {
+  // A swap's commit doesn't save the catalog, so any earlier change has to go first.
+  @commit()
+
+  names = @catalog.options.keys()
+  nodes_before = @node_count()
+  var swaps = 0
+  nodes_after = sift.run_pass(edit @graph, made => {
+    swaps += 1
+    on_swap(names[made.upper], names[made.lower], made.size)
+  })
+
+  Pass { nodes_before, nodes_after, swaps }
 }
 
 pub fn Store.count(edit self, selection: Selection) -> Nat {

@@ -1,0 +1,80 @@
+// Reordering, by Rudell's sifting. Each option in turn is swapped up and down through the levels,
+// and is left where the diagram was smallest. Every swap is a commit of its own.
+import ./diagram { Diagram }
+import ./node { OptionId }
+import ./page { Damaged }
+
+// An option turns back once the diagram is more than this many times its smallest size.
+const max_growth = 2
+
+// A committed swap: the options that are now above and below, and the number of nodes.
+pub data Swap { upper: OptionId, lower: OptionId, size: Int }
+
+// The best level that has been found for an option, and the number of nodes with it there.
+data Best { level: Size, size: Int }
+
+// Sifts each option once, and returns the number of nodes that are left.
+pub fn run_pass(edit graph: Diagram, on_swap: fn(Swap)) -> Int {
+  var size = graph.node_count()
+  for option in widest_first(graph) { size = sift(edit graph, option, size, on_swap) }
+  size
+}
+
+// An option with no nodes is left out, since its level makes no difference.
+fn widest_first(graph: Diagram) -> List<OptionId> {
+  graph.shape.order
+    .filter(option => graph.shape.tables[option].size > 0)
+    .sorted_by(option => -graph.shape.tables[option].size)
+}
+
+// Takes the number of nodes before, and returns the number after.
+fn sift(edit graph: Diagram, option: OptionId, size: Int, on_swap: fn(Swap)) -> Int {
+  start = graph.levels[option]
+  bottom = graph.option_count() - 1
+  var best = Best { level: start, size }
+
+  // The nearer end comes first, since the way there is always retraced.
+  (near, far) = if start * 2 > bottom { (bottom, 0) } else { (0, bottom) }
+  travel(edit graph, option, :explore, near, edit best, on_swap)
+  travel(edit graph, option, :retrace, start, edit best, on_swap)
+  travel(edit graph, option, :explore, far, edit best, on_swap)
+  travel(edit graph, option, :retrace, best.level, edit best, on_swap)
+
+  kept = graph.node_count()
+  if kept != best.size {
+    fail Damaged { what: "one order of the options has had two sizes" }
+  }
+
+  kept
+}
+
+type Leg = explore | retrace
+
+// Swaps an option toward a level. It stops early only if it's exploring.
+fn travel(
+  edit graph: Diagram,
+  option: OptionId,
+  leg: Leg,
+  goal: Size,
+  edit best: Best,
+  on_swap: fn(Swap),
+) {
+  while graph.levels[option] != goal {
+    level = graph.levels[option]
+    made = commit_swap(edit graph, if level < goal { level } else { level - 1 })
+    on_swap(made)
+    if made.size < best.size { best = Best { level: graph.levels[option], size: made.size } }
+    if leg is :explore and made.size > best.size * max_growth { return }
+  }
+}
+
+fn commit_swap(edit graph: Diagram, level: Size) -> Swap {
+  graph.swap(level)
+  graph.commit()
+  graph.pages.trim_log()
+  Swap {
+    upper: graph.shape.order[level],
+    lower: graph.shape.order[level + 1],
+    size: graph.node_count(),
+  }
+}
