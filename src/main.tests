@@ -1,5 +1,8 @@
 // These tests run the real main on a simulated machine, with its store in the folder s.
-import server/scenarios { CommandResult, read_file_bytes, run_command, write_file }
+import server/scenarios {
+  CommandResult, check_all_or_nothing, check_concurrent, power_loss, read_file_bytes, run_command,
+  write_file,
+}
 
 const rules = """
   # Motors
@@ -116,5 +119,62 @@ test "check finds damage to any page" (position: u16, is_cut: Bool) with scenari
     if is_cut { pages.truncate(max(at, 1)) } else { pages[at] ^= 1 }
     write_file("s/pages", pages)
     expect run_command("s check").exit_code == 4
+  })
+}
+
+// Between them, these show all of a store's state.
+const reads: List<Text> = ["s check", "s order", "s references", "s count", "s count --at spring"]
+
+// The small caches make a transaction reach the log before it's committed.
+table Change | arguments: Str {
+  declare    | "s declare bell horn"
+  rule       | "s --cache-pages 2 rule 'eu iff brakes' small"
+  save       | "s save summer"
+  restore    | "s restore spring"
+  drop       | "s drop spring"
+  swap       | "s --cache-pages 3 swap small"
+}
+
+fn with_saved_scooters(scene: fn()) {
+  with_scooters(() => {
+    _ = models("save spring")
+    _ = models("rule 'eu or brakes'")
+    scene()
+  })
+}
+
+test "whatever fails, a change is made wholly or not at all" with scenarios {
+  change = each(Change.all)
+  with_saved_scooters(() => check_all_or_nothing(change.arguments, reads: reads))
+}
+
+test "whatever fails, a store is made wholly or not at all" with scenarios {
+  scenarios.run(main, autostart: false, () => check_all_or_nothing("s init a b", reads: [
+    "s order", "s check",
+  ]))
+}
+
+test "two commands at once act as if one ran after the other" with scenarios {
+  (first, second) = each(
+    (Change.swap.arguments, Change.rule.arguments),
+    (Change.drop.arguments, "s check"),
+    ("s --cache-pages 1 count", "s reorder"),
+    ("t init a", "t init a b"),
+  )
+  with_saved_scooters(() => check_concurrent(first, second, reads: reads + ["t count"]))
+}
+
+test "whatever interrupts a pass, the store is sound and gives the same answers" with scenarios {
+  with_saved_scooters(() => {
+    questions = ["count", "choices --with large", "count --at spring", "references"]
+    answers = questions.map(models)
+    simulate(() => { _ = run_command("s --cache-pages 16 reorder") })
+    expect models("check").starts_with("ok") and questions.map(models) == answers
+
+    _ = models("reorder")
+    order = models("order")
+    power_loss()
+    expect models("check").starts_with("ok") and questions.map(models) == answers
+    expect models("order") == order
   })
 }
