@@ -34,9 +34,10 @@ data Frame { number: page.Number, bytes: List<u8>, is_dirty: Bool = false, was_u
 pub fn open(folder: Path, access: Access, capacity: CachePages) -> Pager {
   var pager = Pager { files: page_files.open(folder, access), capacity }
   if access is :creating {
-    edit header = pager.overwrite(header_page)
+    var header = page.blank()
     header[..mark.size].copy_from(mark)
     header.store_le32(page_count_at, 1)
+    pager.files.write(header_page, edit header)
   } else if not pager.view(header_page, bytes => bytes.starts_with(mark)) {
     fail Damaged { what: "its format isn't one that this version knows" }
   }
