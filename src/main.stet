@@ -126,7 +126,7 @@ fn reorder(target: Target, options: Reorder) {
   }))
 
   swaps = pass.swaps.with_noun("swap", "swaps")
-  Console.print("{pass.nodes_before} -> {nodes(pass.nodes_after)} after {swaps}")
+  Console.print("{pass.nodes_before.with_commas()} -> {nodes(pass.nodes_after)} after {swaps}")
 }
 
 fn verify(edit engine: Store) -> Text {

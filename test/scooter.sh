@@ -14,4 +14,8 @@ expect '' init $(cat "$examples/scooter.options")
 expect '' load "$examples/scooter.rules"
 expect 20229120 count
 expect 207360 count --with motor_750w --without seat
-"$PROGRAM" scooters check
+expect '' save spring
+expect '1,393 -> 140 nodes after 3,871 swaps' reorder
+expect 20229120 count --at spring
+expect 207360 count --with motor_750w --without seat
+expect 'ok: 140 nodes in 65 pages' check

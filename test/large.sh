@@ -1,0 +1,30 @@
+#!/bin/sh
+# Runs the built program, $PROGRAM, on a diagram that's larger than its cache, and on a deep one.
+set -eu
+
+expect() {
+  pattern=$1
+  shift
+  actual=$("$PROGRAM" --cache-pages 2048 "$@")
+  case $actual in
+    $pattern) ;;
+    *) echo "$*: expected '$pattern', but got '$actual'"; exit 1 ;;
+  esac
+}
+
+# With all the a's asked first, n pairs take 3 * 2^n - 3 nodes. Side by side, they take 3 * n.
+expect '' wide init $(seq -f a%g 17) $(seq -f b%g 17)
+for i in $(seq 17); do echo "a$i iff b$i"; done > rules
+expect '' wide load rules
+expect 'ok: 393,213 nodes *' wide check
+expect 131072 wide count
+expect '393,213 -> 51 nodes *' wide reorder
+expect 'ok: 51 nodes *' wide check
+expect 131072 wide count
+
+expect '' deep init $(seq -f o%g 10000)
+echo "one_of($(seq -s, -f o%g 10000))" > rules
+expect '' deep load rules
+expect 10000 deep count
+expect '*o9999 no?o10000 yes' deep choices --with o10000
+expect 'ok: 19,999 nodes *' deep check
