@@ -20,8 +20,8 @@ Arguments is cli.Cli { folder as "STORE", command as "COMMAND" }
 
 type Command =
   | init(options: List<Text>)   // make a store with these yes-or-no options
-  | declare(options: Words)     // add more options
-  | rule(rules: Words)          // add rules, as in 'turbo requires disc_brakes and not market_eu'
+  | declare(options: Names)     // add more options
+  | rule(rules: Rules)          // add rules, as in 'turbo requires disc_brakes and not market_eu'
   | load(file: cli.FileOrDash)  // add the rule on each line of a file
   | count(Filter)               // print the number of valid models
   | choices(Filter)             // list each option as open, yes or no
@@ -34,7 +34,9 @@ type Command =
   | reorder(Reorder)            // try each option at other levels, and keep the smallest order
   | check                       // verify every page, node and reference count
 
-type Words = List<Text> where it.size > 0
+type Names = List<Text> where it.size > 0
+type Rules = List<RuleText> where it.size > 0
+type RuleText = Text where not it.is_blank(), "can't be blank"
 
 data Filter {
   at: Text?,            // ask about a saved reference, and not the current rules

@@ -107,6 +107,7 @@ test "a refused command says why, and changes nothing" with scenarios {
     expect run_command("s choices --with eu --with large")
       == refusal("no valid model has those choices")
     expect run_command("s --cache-pages 0 count").exit_code == 2
+    expect run_command("s rule ''").exit_code == 2
     expect run_command("s load missing").exit_code == 3
     expect read_file_bytes("s/pages") == before and read_file_bytes("s/log") is none
   })
