@@ -82,6 +82,10 @@ pub fn PageFiles.logged_pages(self) -> Int {
 // Copies the committed pages to their own positions, and removes the log. That discards the open
 // transaction. If it's cut short, the log is still there to do it again.
 pub fn PageFiles.checkpoint(edit self) {
+  // The log goes only once everything that was copied from it is synced.
+  claim before io.remove(_, _) { io.File.sync returned _ and io.File.write_at never failed }
+  claim before io.File.write_at(_, _, _) { not io.File.sync called }
+
   edit log = @log else return
   log.roll_back()
 

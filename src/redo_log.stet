@@ -101,6 +101,13 @@ pub fn RedoLog.write(edit self, number: page.Number, bytes: [u8]) {
 
 // Makes the open transaction durable.
 pub fn RedoLog.commit(edit self) {
+  claim if succeeds { io.File.sync returned _ }
+  claim before io.File.sync(_) { io.File.write_at returned _ }
+  claim before io.File.write_at(_, _, _) { not io.File.sync called }
+
+  // A checkpoint copies only what has been synced.
+  claim if fails { identical(@committed, old @committed) }
+
   var record = page.blank()
   record.store_le64(salt_at, @salt)
   record.store_le64(first_slot_at, u64(@end))

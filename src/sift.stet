@@ -15,8 +15,25 @@ data Best { level: Size, size: Int }
 
 // Sifts each option once, and returns the number of nodes that are left.
 pub fn run_pass(edit graph: Diagram, on_swap: fn(Swap)) -> Int {
+  // No arrangement that it tried was smaller, nor was the one that it began with.
+  claim if succeeds {
+    result == graph.node_count() and result <= old graph.node_count()
+  }
+
+  claim if succeeds {
+    every commit_swap(_, _) returned made { result <= made.size }
+  }
+
+  claim never uses Diagram.swap except [commit_swap, on_swap]
+
   var size = graph.node_count()
-  for option in widest_first(graph) { size = sift(edit graph, option, size, on_swap) }
+  for option in widest_first(graph) {
+    invariant size == graph.node_count() and size <= old graph.node_count()
+    invariant every commit_swap(_, _) returned made { size <= made.size }
+
+    size = sift(edit graph, option, size, on_swap)
+  }
+
   size
 }
 
@@ -29,6 +46,11 @@ fn widest_first(graph: Diagram) -> List<OptionId> {
 
 // Takes the number of nodes before, and returns the number after.
 fn sift(edit graph: Diagram, option: OptionId, size: Int, on_swap: fn(Swap)) -> Int {
+  claim if succeeds { result == graph.node_count() and result <= size }
+  claim if succeeds {
+    every commit_swap(_, _) returned made { result <= made.size }
+  }
+
   start = graph.levels[option]
   bottom = graph.option_count() - 1
   var best = Best { level: start, size }
@@ -59,7 +81,13 @@ fn travel(
   edit best: Best,
   on_swap: fn(Swap),
 ) {
+  claim best.size <= old best.size
+  claim every commit_swap(_, _) returned tried { best.size <= tried.size }
+
   while graph.levels[option] != goal {
+    invariant best.size <= old best.size
+    invariant every commit_swap(_, _) returned tried { best.size <= tried.size }
+
     level = graph.levels[option]
     made = commit_swap(edit graph, if level < goal { level } else { level - 1 })
     on_swap(made)
@@ -69,6 +97,12 @@ fn travel(
 }
 
 fn commit_swap(edit graph: Diagram, level: Size) -> Swap {
+  claim if succeeds {
+    Diagram.commit returned _ and result.size == graph.node_count()
+  }
+
+  claim before Diagram.commit(_) { Diagram.swap.calls.size == 1 }
+
   graph.swap(level)
   graph.commit()
   graph.pages.trim_log()
