@@ -18,6 +18,13 @@ pub type PageFiles {
 
 // Waits for the store's lock, and opens it as of its last commit.
 pub fn open(folder: Path, access: Access) -> PageFiles {
+  // A reader leaves recovery to the next writer, and nobody looks at the log without the lock.
+  claim if access is :reading {
+    PageFiles.recover never called and io.open_to_write never called
+  }
+
+  claim before redo_log.open(_) { io.File.lock returned _ }
+
   pages = open_pages(folder, access) catch io.Error { reason: :missing, .. } {
     fail OpenError.no_store
   }

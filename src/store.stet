@@ -30,6 +30,10 @@ data Reference { root: NodeId, option_count: Size }
 Catalog is Bytes { is_saved = true }
 
 pub type Store { graph: Diagram, catalog: Catalog }
+  // Only `drop` removes a reference, and nothing else gives one another root.
+  claim every method except [drop] {
+    every name, saved in old @catalog.references { @catalog.references.get(name) == saved }
+  }
 
 // Which models a query is about: those of a saved reference, or else of the current rules.
 pub data Selection { reference: Text? = none, having: List<Text> = [], lacking: List<Text> = [] }
@@ -101,6 +105,8 @@ pub fn Store.declare(edit self, names: [Text]) {
 
 // Adds the rule on each line.
 pub fn Store.add_rules(edit self, text: Str) {
+  claim if old @catalog.current != node.forbidden { @catalog.current != node.forbidden }
+
   for (line, added) in rule.parse_lines(text, @catalog.options) {
     root = logic.constrain(edit @graph, @catalog.current, added)
     if root == node.forbidden { fail Refusal.no_model_left(line) }
@@ -124,6 +130,10 @@ pub fn Store.restore(edit self, name: Str) {
 }
 
 pub fn Store.drop(edit self, name: Str) {
+  claim every kept, saved in old @catalog.references {
+    kept == name or @catalog.references.get(kept) == saved
+  }
+
   root = @reference_named(name).root
   @catalog.references.retain((other, _) => other != name)
   @graph.release(root)
