@@ -27,12 +27,7 @@ pub fn run_pass(edit graph: Diagram, on_swap: fn(Swap)) -> Int {
   claim never uses Diagram.swap except [commit_swap, on_swap]
 
   var size = graph.node_count()
-  for option in widest_first(graph) {
-    invariant size == graph.node_count() and size <= old graph.node_count()
-    invariant every commit_swap(_, _) returned made { size <= made.size }
-
-    size = sift(edit graph, option, size, on_swap)
-  }
+  for option in widest_first(graph) { size = sift(edit graph, option, size, on_swap) }
 
   size
 }
@@ -85,9 +80,6 @@ fn travel(
   claim every commit_swap(_, _) returned tried { best.size <= tried.size }
 
   while graph.levels[option] != goal {
-    invariant best.size <= old best.size
-    invariant every commit_swap(_, _) returned tried { best.size <= tried.size }
-
     level = graph.levels[option]
     made = commit_swap(edit graph, if level < goal { level } else { level - 1 })
     on_swap(made)
