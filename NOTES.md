@@ -14,3 +14,21 @@
 4. After any kill, no two nodes are duplicates and every reference count is right.
 5. A change, or one swap of a pass, happens wholly or not at all. One that was reported is never lost.
 6. Counts are exact, and a choice is listed as open only if a valid model has it each way.
+
+## Other rules
+- A name has ASCII letters, digits, `_`, `.` and `-`. It can't begin with `-`, or be a word of the rules.
+- A rule may nest up to 500 levels. Several on a command line count as lines in error messages.
+- Only the effect of a rule is stored, and not its text. To take one back, restore an earlier reference.
+- Options can't be removed or renamed, and `save` refuses a name that's taken.
+- If no model fits `--with` and `--without`, `count` prints 0 and `choices` exits with 1. Both refuse
+  an option that's given both ways.
+- An arrangement's size is its number of nodes, for the current rules and all references together.
+- In a pass, an option turns back once the diagram has more than doubled. A tie keeps the earlier order.
+- An interrupted pass stays at its last swap, which may be larger than where it began. The next pass
+  starts from there.
+- Freed pages and node slots are used again, but the file never gets shorter. It can't pass 64 GiB.
+- Readers share a store. A change waits to have it alone, and a pass holds it from start to end.
+- A change that exits with 3 may still have been made, wholly. One whose commit is safe in the log
+  exits with 0 even if the log can't be emptied, and warns of that.
+- A log that a killed run leaves is part of the store, so copy or restore the folder as a whole. Damage
+  to that log's last commit looks like a torn write, and the commit is left out. Other damage is reported.
