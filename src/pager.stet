@@ -114,8 +114,12 @@ pub fn Pager.commit(edit self) {
 
 // Empties the log if it has outgrown the cache. Call this only just after a commit.
 pub fn Pager.trim_log(edit self) {
+  claim if succeeds { @has_short_log() }
+
   if @files.logged_pages() > @capacity { @files.checkpoint() }
 }
+
+pub spec fn Pager.has_short_log(self) -> Bool { @files.logged_pages() <= @capacity }
 
 // Discards whatever wasn't committed, and empties the log.
 pub fn Pager.close(take self) { @files.checkpoint() }

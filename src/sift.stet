@@ -3,6 +3,7 @@
 import ./diagram { Diagram }
 import ./node { OptionId }
 import ./page { Damaged }
+import ./pager { Pager }
 
 // An option turns back once the diagram is more than this many times its smallest size.
 const max_growth = 2
@@ -94,6 +95,12 @@ fn commit_swap(edit graph: Diagram, level: Size) -> Swap {
   }
 
   claim before Diagram.commit(_) { Diagram.swap.calls.size == 1 }
+
+  // However long a pass is, its log never holds more than a cache's worth of pages and one swap.
+  claim if succeeds { graph.pages.has_short_log() }
+
+  // A checkpoint discards whatever hasn't been committed.
+  claim before Pager.trim_log(_) { Diagram.commit returned _ }
 
   graph.swap(level)
   graph.commit()

@@ -2,6 +2,7 @@ import system { FakeDisk }
 import ./audit
 import ./fixtures { Formula, allowed_from, build_formula, combinations, letter_ids, new_diagram }
 import ./logic
+import ./page
 import ./rule
 
 with Fs, Disk, FileInfo, FileControl = FakeDisk.new()
@@ -38,4 +39,14 @@ test "there's nothing to swap with fewer than two options" {
   var graph = new_diagram(each(0, 1))
   if graph.option_count() == 1 { _ = build_formula(edit graph, :letter(:a)) }
   expect run_pass(edit graph, _ => panic("a swap was made")) == graph.option_count()
+}
+
+test "a pass empties its log whenever that outgrows the cache" {
+  var graph = new_diagram(6), logged = List<Int>()
+  _ = build_formula(edit graph, :listed(1))
+  _ = run_pass(edit graph, _ => logged.push((Fs.files.get("store/log")?.size else 0) / page.size))
+
+  // The cache has 64 pages, and the log has one more for its header.
+  expect logged.all(pages => pages <= 65)
+  expect logged.count(pages => pages == 0) >= 3 and logged.any(pages => pages > 50)
 }
