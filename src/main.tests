@@ -3,6 +3,7 @@ import server/scenarios {
   CommandResult, check_all_or_nothing, check_concurrent, power_loss, read_file_bytes, run_command,
   write_file,
 }
+import ./page
 
 const rules = """
   # Motors
@@ -177,5 +178,71 @@ test "whatever interrupts a pass, the store is sound and gives the same answers"
     power_loss()
     expect models("check").starts_with("ok") and questions.map(models) == answers
     expect models("order") == order
+  })
+}
+
+fn numbered(prefix: Str, count: Size) -> Text {
+  List.filled_by(count, i => "{prefix}{i}").join(" ")
+}
+
+const wide_rules: Text = List.filled_by(8, i => "(a{i} iff b{i})").join(" and ")
+
+// A reference with this name takes a page of its own in the list of names.
+const long_name: Text = "n".repeat(page.size)
+
+// The number of pages in the chain that begins at a page.
+fn chain_length(first: Int) -> Int {
+  pages = read_file_bytes("s/pages") else panic("the store was made")
+  var length = 0, number = first
+  while number != 0 {
+    length += 1
+    number = pages.load_le32(number * page.size)
+  }
+
+  length
+}
+
+// In this store the names, the nodes and b0's hash table each take several pages. So do the levels,
+// if there are enough options that no rule mentions.
+fn with_wide_store(unused_options: Size, scene: fn()) {
+  scenarios.run(main, autostart: false, () => {
+    _ = models("init {numbered("a", 8)} {numbered("b", 8)} {numbered("x", unused_options)}")
+    _ = models("save {long_name}")
+    _ = models("rule '{wide_rules}'")
+    scene()
+  })
+}
+
+test "the wide store's levels, names and largest hash table span pages" with scenarios {
+  with_wide_store(1020, () => {
+    expect chain_length(1) == 2 and chain_length(2) == 3
+
+    // A table takes a second page at its 227th entry.
+    expect models("order").contains("\nb0 256\n")
+  })
+}
+
+test "whatever fails, a change that spans pages is made wholly or not at all" with scenarios {
+  command = each(
+    "s --cache-pages 8 swap a7",
+    "s --cache-pages 8 rule a0",
+    "s drop {long_name}",
+    "s save {long_name}2",
+    "s declare {numbered("y", 1020)}",
+  )
+  with_wide_store(1020, () => check_all_or_nothing(command, reads: [
+    "s check", "s order", "s references", "s count",
+  ]))
+}
+
+test "whatever interrupts a pass over wide levels, the store is sound" with scenarios {
+  with_wide_store(0, () => {
+    _ = models("save matched")
+    _ = models("rule 'a0 or b7'")
+    references = models("references")
+    simulate(() => { _ = run_command("s --cache-pages 32 reorder") })
+    expect models("check").starts_with("ok") and models("references") == references
+    expect models("count") == "192\n" and models("count --at matched") == "256\n"
+    expect models("count --without b0 --with a3") == "32\n"
   })
 }
