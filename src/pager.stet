@@ -27,7 +27,11 @@ pub type Pager {
   dirty: Set<page.Number> = Set(),
   // The next frame that the clock algorithm considers for eviction.
   hand: Size = 0,
+  // Whether each slot that has been read, of a node or a hash table, held what was last written to
+  // it. The proofs about the diagram stop here: each has this as its condition.
+  pub readonly reads_back: ProofOnly<Bool> = proof_only(true),
 }
+  claim every method except [suppose, change, overwrite] { @reads_back == old @reads_back }
 
 data Frame { number: page.Number, bytes: List<u8>, is_dirty: Bool = false, was_used: Bool = true }
 
@@ -43,6 +47,13 @@ pub fn open(folder: Path, access: Access, capacity: CachePages) -> Pager {
   }
 
   pager
+}
+
+// Adds a fact about what was just read to those that the proofs take on trust. It does nothing.
+pub fn Pager.suppose(edit self, fact: ProofOnly<Bool>) {
+  claim @reads_back == (old @reads_back and fact)
+
+  @reads_back = proof_only(@reads_back and fact)
 }
 
 pub fn Pager.view<T: Owned>(edit self, number: page.Number, look: fn([u8]) -> T) -> T {
