@@ -65,6 +65,16 @@ pub proof fn has_no_duplicates(graph: Diagram) {
   }
 }
 
+// A node's meaning is no mere label: each path through the stored nodes ends where it says.
+pub proof fn paths_give_the_meaning(graph: Diagram, id: NodeId, combination: Combination) {
+  require graph.is_sound(), graph.model.has(id)
+
+  claim graph.model.walk(id, combination, graph.levels.size)
+    == if graph.model.allows(id, combination) { node.allowed } else { node.forbidden }
+
+  model.walking(graph.model, graph.levels, id, combination, graph.levels.size)
+}
+
 // Starts an empty diagram in a new store.
 pub fn create(take pages: Pager) -> Diagram {
   claim if succeeds {
@@ -123,6 +133,7 @@ pub fn Diagram.add_option(edit self) -> OptionId {
 }
 
 pub fn Diagram.get(edit self, id: NodeId) -> Node {
+  claim if @pages.reads_back { old @pages.reads_back }
   claim if succeeds and @pages.reads_back and @model.nodes.has(id) { result == @model.nodes[id] }
 
   found = node.get(edit @pages, id)
@@ -132,6 +143,7 @@ pub fn Diagram.get(edit self, id: NodeId) -> Node {
 
 // The two ends are one level below the last option.
 pub fn Diagram.level_of(edit self, id: NodeId) -> Size {
+  claim if @pages.reads_back { old @pages.reads_back }
   claim if succeeds and @pages.reads_back and old @is_well_formed() and @model.has(id) {
     result == @model.level(@levels, id)
   }
@@ -143,6 +155,7 @@ pub fn Diagram.level_of(edit self, id: NodeId) -> Size {
 
 // Where each answer about an option leads, from a node that's at its level or below.
 pub fn Diagram.split(edit self, id: NodeId, option: OptionId) -> Branches {
+  claim if @pages.reads_back { old @pages.reads_back }
   claim if succeeds and @pages.reads_back and old @is_well_formed() and @model.has(id) {
     result == @model.split(id, option)
   }

@@ -2,7 +2,7 @@
 import ./node { Branches, Node, NodeId, OptionId, allowed, is_end }
 import ./unique_table { Entry, UniqueTable }
 
-part proofs/model
+part proofs/model, proofs/swap
 
 // An answer for each option.
 pub spec data Combination { answers: List<Bool> }
@@ -93,6 +93,15 @@ pub spec fn Model.is_meaningful(self) -> Bool {
   }
 }
 
+// Where a combination's path from a node has got to after some questions.
+pub spec fn Model.walk(self, id: NodeId, combination: Combination, steps: Int) -> NodeId {
+  decreases steps
+
+  if steps <= 0 { return id }
+  found = @nodes.get(id) else return id
+  @walk(combination.follow(found.option, found.branches), combination, steps - 1)
+}
+
 // The hash tables have each node that isn't detached, and nothing else.
 pub spec fn Model.is_indexed(self, tables: [UniqueTable]) -> Bool {
   opaque
@@ -167,6 +176,10 @@ pub spec fn Model.keeps_roots(self, was: Model) -> Bool {
   }
 }
 
+pub spec fn Model.holds_the_same(self, was: Model) -> Bool {
+  @keeps_roots(was) and every id: NodeId { @held(id) == was.held(id) }
+}
+
 pub spec fn Model.with_node(self, id: NodeId, written: Node) -> Model {
   claim every to: NodeId {
     incoming(result.nodes, to)
@@ -205,5 +218,70 @@ pub spec fn adds_entry(
     and larger[option].adds(smaller[option], entry)
     and every other in 0..larger.size {
       other == option or identical(larger[other], smaller[other])
+    }
+}
+
+pub spec fn Model.asks(self, id: NodeId, option: OptionId) -> Bool {
+  @nodes.get(id) is some(found) and found.option == option
+}
+
+pub spec fn Model.leads_to(self, branches: Branches, option: OptionId) -> Bool {
+  @asks(branches.no, option) or @asks(branches.yes, option)
+}
+
+// Whether a node that asked `upper` and then `lower` can be rewritten for these new levels.
+pub spec fn Model.can_rewrite(
+  self,
+  levels: [Size],
+  upper: OptionId,
+  lower: OptionId,
+  entry: Entry,
+) -> Bool {
+  @asks(entry.id, upper)
+    and @leads_to(entry.branches, lower)
+    and @is_below(levels, upper, @split(entry.branches.no, lower))
+    and @is_below(levels, upper, @split(entry.branches.yes, lower))
+}
+
+// What holds while a swap rewrites its detached nodes. `lower` is by then the higher option.
+pub spec fn Model.is_swapping(self, levels: [Size], upper: OptionId, lower: OptionId) -> Bool {
+  opaque
+
+  max(upper, lower) < levels.size
+    and levels[lower] + 1 == levels[upper]
+    and (every id, branches in @detached {
+      @can_rewrite(levels, upper, lower, Entry { branches, id })
+    })
+    and every _, found in @nodes {
+      if found.option == lower {
+        not @detached.has(found.branches.no) and not @detached.has(found.branches.yes)
+      }
+    }
+}
+
+pub spec fn Model.with_detached(self, entry: Entry) -> Model {
+  Model { ..self, detached: @detached.with_entry(entry.id, entry.branches) }
+}
+
+pub spec fn Model.with_attached(self, id: NodeId) -> Model {
+  Model { ..self, detached: @detached.without(id) }
+}
+
+// Whether no two options share a level, and each level is one that exists.
+pub spec fn are_distinct(levels: [Size]) -> Bool {
+  every j in 0..levels.size {
+    levels[j] < levels.size and every i in 0..j { levels[i] != levels[j] }
+  }
+}
+
+// Whether the detached nodes are just those in a range of a list, which has none of them twice.
+pub spec fn Model.has_detached(self, entries: [Entry], from: Int, to: Int) -> Bool {
+  0 <= from <= to <= entries.size
+    and (every j in from..to {
+      @detached.get(entries[j].id) == entries[j].branches
+        and every i in from..j { entries[i].id != entries[j].id }
+    })
+    and every id, _ in @detached {
+      any i in from..to { entries[i].id == id }
     }
 }

@@ -65,3 +65,24 @@ pub proof fn removing_a_node(
 
   branches_are_counted(was.nodes, id)
 }
+
+pub proof fn walking(
+  graph: Model,
+  levels: [Size],
+  id: NodeId,
+  combination: Combination,
+  steps: Int,
+) {
+  require graph.is_ordered(levels), graph.is_meaningful(), graph.detached.is_empty(), graph.has(id)
+  require (every level in levels { level < levels.size }),
+    graph.level(levels, id) + steps >= levels.size
+  decreases max(steps, 0)
+
+  claim graph.walk(id, combination, steps)
+    == if graph.allows(id, combination) { allowed } else { node.forbidden }
+
+  if graph.nodes.get(id) is some(found) {
+    prove graph.is_below(levels, found.option, found.branches) and steps > 0
+    walking(graph, levels, combination.follow(found.option, found.branches), combination, steps - 1)
+  }
+}
