@@ -38,6 +38,14 @@ pub spec fn Diagram.is_sound(self) -> Bool {
   @is_intact() and @model.detached.is_empty() and @model.has_no_garbage()
 }
 
+// Whether this is as sound as an earlier diagram, with the same references and meaning at each
+// root.
+pub spec fn Diagram.preserves(self, was: Diagram) -> Bool {
+  if @pages.reads_back {
+    was.pages.reads_back and if was.is_sound() { @is_sound() and @model.holds_the_same(was.model) }
+  }
+}
+
 // What still holds partway through a rule or a swap.
 pub spec fn Diagram.is_intact(self) -> Bool { @is_well_formed() and @model.is_counted() }
 

@@ -27,8 +27,16 @@ pub fn run_pass(edit graph: Diagram, on_swap: fn(Swap)) -> Int {
 
   claim never uses Diagram.swap except [commit_swap, on_swap]
 
+  // No root's combinations change, and wherever a kill stops it, the last commit is sound.
+  claim if succeeds { graph.preserves(old graph) }
+  claim before Diagram.commit(committed) { committed.preserves(old graph) }
+
   var size = graph.node_count()
-  for option in widest_first(graph) { size = sift(edit graph, option, size, on_swap) }
+  for option in widest_first(graph) {
+    invariant graph.preserves(old graph)
+
+    size = sift(edit graph, option, size, on_swap)
+  }
 
   size
 }
@@ -46,6 +54,8 @@ fn sift(edit graph: Diagram, option: OptionId, size: Int, on_swap: fn(Swap)) -> 
   claim if succeeds {
     every commit_swap(_, _) returned made { result <= made.size }
   }
+
+  claim if succeeds { graph.preserves(old graph) }
 
   start = graph.levels[option]
   bottom = graph.option_count() - 1
@@ -80,7 +90,11 @@ fn travel(
   claim best.size <= old best.size
   claim every commit_swap(_, _) returned tried { best.size <= tried.size }
 
+  claim if succeeds { graph.preserves(old graph) }
+
   while graph.levels[option] != goal {
+    invariant graph.preserves(old graph)
+
     level = graph.levels[option]
     made = commit_swap(edit graph, if level < goal { level } else { level - 1 })
     on_swap(made)
@@ -94,6 +108,7 @@ fn commit_swap(edit graph: Diagram, level: Size) -> Swap {
     Diagram.commit returned _ and result.size == graph.node_count()
   }
 
+  claim if succeeds { graph.preserves(old graph) }
   claim before Diagram.commit(_) { Diagram.swap.calls.size == 1 }
 
   // However long a pass is, its log never holds more than a cache's worth of pages and one swap.
