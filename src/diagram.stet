@@ -180,6 +180,7 @@ pub fn Diagram.split(edit self, id: NodeId, option: OptionId) -> Branches {
 // references yet, so the caller has to retain it, or make it a branch of another.
 pub fn Diagram.find_or_make(edit self, option: OptionId, branches: Branches) -> NodeId {
   spec was = old @model
+  require option < @shape.tables.size
   claim if @pages.reads_back { old @pages.reads_back }
   claim if succeeds
       and @pages.reads_back

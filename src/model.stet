@@ -180,6 +180,12 @@ pub spec fn Model.holds_the_same(self, was: Model) -> Bool {
   @keeps_roots(was) and every id: NodeId { @held(id) == was.held(id) }
 }
 
+// Whether this has one more reference to a root than an earlier model, and is otherwise held the
+// same.
+pub spec fn Model.also_holds(self, was: Model, root: NodeId) -> Bool {
+  @keeps_roots(was) and every id: NodeId { @held(id) == was.held(id) + share(id, root) }
+}
+
 pub spec fn Model.with_node(self, id: NodeId, written: Node) -> Model {
   claim every to: NodeId {
     incoming(result.nodes, to)

@@ -1,5 +1,6 @@
 // The language of rules, such as `motor_750w requires battery_large and not market_eu`.
 import scan { Scanner }
+import ./model { Combination }
 import ./node { OptionId }
 
 pub type Rule =
@@ -12,6 +13,23 @@ pub type Rule =
   | related(Relation, Rule, Rule)
 
 pub type Relation = requires | excludes | iff
+
+// What a rule means.
+pub spec fn Rule.allows(self, combination: Combination) -> Bool {
+  match self {
+    :option(option) => combination.has(option)
+    :negation(inner) => not inner.allows(combination)
+    :all_of(parts) => parts.count(each => each.allows(combination)) == parts.size
+    :any_of(parts) => parts.count(each => each.allows(combination)) >= 1
+    :one_of(parts) => parts.count(each => each.allows(combination)) == 1
+    :at_most_one(parts) => parts.count(each => each.allows(combination)) <= 1
+    :related(:requires, first, second) =>
+      second.allows(combination) or not first.allows(combination)
+    :related(:excludes, first, second) =>
+      not first.allows(combination) or not second.allows(combination)
+    :related(:iff, first, second) => first.allows(combination) == second.allows(combination)
+  }
+}
 
 const name_bytes = ascii_set_where(c => c is 'a'..='z' | 'A'..='Z' | '0'..='9' | '_' | '.' | '-')
 
