@@ -59,14 +59,14 @@ spec fn differ_only_in(first: [Bool], second: [Bool], option: Int) -> Bool {
 proof fn ignoring_higher_options(
   asked: Query,
   id: NodeId,
-  option: OptionId,
+  option: Int,
   first: Combination,
   second: Combination,
 ) {
   require asked.is_valid(),
     asked.graph.has(id),
     differ_only_in(first.answers, second.answers, option)
-  require option < asked.levels.size, asked.levels[option] < asked.level(id)
+  require 0 <= option < asked.levels.size, asked.levels[option] < asked.level(id)
   decreases asked.levels.size - asked.level(id)
 
   claim asked.graph.allows(id, first) == asked.graph.allows(id, second)
