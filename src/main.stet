@@ -3,11 +3,24 @@ import cli
 import io
 import scan
 import system
+import ./diagram { Diagram }
+import ./node
 import ./page { Damaged }
 import ./page_files { Access, OpenError }
-import ./pager { CachePages, StoreFull }
+import ./pager { CachePages, Pager, StoreFull }
 import ./query { Choice }
 import ./store { Refusal, Selection, Store }
+import ./unique_table { UniqueTable }
+
+// The proofs follow every write of a node, and take nothing on trust but what these read back.
+claim never uses node.write_slot except [Diagram.add_node, Diagram.drop_reference, Diagram.put]
+
+claim never uses Pager.suppose except [
+  UniqueTable.read,
+  UniqueTable.entries_at,
+  Diagram.get,
+  Diagram.add_node,
+]
 
 // Keeps the allowed combinations of a product's options in the folder STORE.
 data Arguments {
@@ -72,6 +85,9 @@ fn Target.change<T: Owned, E>(
   access: Access = :writing,
   work: fn(edit Store) -> T fails E,
 ) -> T {
+  // A change is reported only once it's committed.
+  claim if succeeds { Store.commit returned _ }
+
   var engine = store.open(@folder, access, @cache)
   outcome = work(edit engine) catch e {
     close(engine)

@@ -6,6 +6,7 @@ import ./audit
 import ./blob
 import ./diagram { Diagram }
 import ./logic
+import ./model { Combination, Meaning, share }
 import ./node { NodeId, OptionId }
 import ./page { Damaged }
 import ./page_files { Access }
@@ -34,6 +35,46 @@ pub type Store { graph: Diagram, catalog: Catalog }
   claim every method except [drop] {
     every name, saved in old @catalog.references { @catalog.references.get(name) == saved }
   }
+  claim every method except [verify] {
+    if succeeds and @graph.pages.reads_back { old @graph.pages.reads_back }
+  }
+  // Whatever is done to a sound store, it stays sound, and its references allow what they did.
+  claim every method except [verify] {
+    if succeeds and @graph.pages.reads_back and old @is_sound() {
+      @is_sound() and @keeps_references(old self)
+    }
+  }
+  // Nothing else changes what the current rules allow.
+  claim every method except [add_rules, restore, verify] {
+    if succeeds and @graph.pages.reads_back and old @is_sound() {
+      identical(@allowed(), old @allowed())
+    }
+  }
+
+// The diagram is sound, and each node's count is just that of its branches and roots.
+spec fn Store.is_sound(self) -> Bool {
+  @graph.is_sound()
+    and (every id: NodeId {
+      @graph.model.held(id) == share(id, @catalog.current) + saved_shares(@catalog.references, id)
+    })
+    and @catalog.options.size == @graph.levels.size
+    and (every _, saved in @catalog.references { saved.option_count <= @catalog.options.size })
+    and every index, entry in @catalog.options.entry_list() { entry.value == index }
+}
+
+spec fn saved_shares(references: Map<Text, Reference>, id: NodeId) -> Int {
+  claim result >= 0 and every _, saved in references { result >= share(id, saved.root) }
+
+  references.entry_list().sum(entry => share(id, entry.value.root))
+}
+
+spec fn Store.allowed(self) -> Meaning { @graph.model.meaning(@catalog.current) }
+
+spec fn Store.keeps_references(self, was: Store) -> Bool {
+  every _, saved in was.catalog.references {
+    identical(@graph.model.meaning(saved.root), was.graph.model.meaning(saved.root))
+  }
+}
 
 // Which models a query is about: those of a saved reference, or else of the current rules.
 pub data Selection { reference: Text? = none, having: List<Text> = [], lacking: List<Text> = [] }
@@ -67,6 +108,10 @@ pub Refusal is Shown {
 }
 
 pub fn open(folder: Path, access: Access, cache: CachePages) -> Store {
+  claim if succeeds and access is :creating {
+    result.is_sound() and result.allowed() == :always(true)
+  }
+
   pages = pager.open(folder, access, cache)
   if access is :creating {
     var graph = diagram.create(pages)
@@ -97,6 +142,8 @@ pub fn Store.page_count(edit self) -> Int { @graph.pages.page_count() }
 
 pub fn Store.declare(edit self, names: [Text]) {
   for name in names {
+    invariant if old @is_sound() { @is_sound() }
+
     if not rule.is_name(name) { fail Refusal.bad_name(name) }
     if @catalog.options.has(name) { fail Refusal.option_exists(name) }
     @catalog.options[name] = @graph.add_option()
@@ -107,15 +154,34 @@ pub fn Store.declare(edit self, names: [Text]) {
 pub fn Store.add_rules(edit self, text: Str) {
   claim if old @catalog.current != node.forbidden { @catalog.current != node.forbidden }
 
-  for (line, added) in rule.parse_lines(text, @catalog.options) {
+  // What's left is just what was allowed before, and follows every rule that was read.
+  claim if succeeds and @graph.pages.reads_back and old @is_sound() {
+    every rule.parse_lines(_, _) returned rules { @narrows(old @allowed(), rules) }
+  }
+
+  parsed = rule.parse_lines(text, @catalog.options)
+  for done, (line, added) in parsed {
+    invariant if @graph.pages.reads_back and old @is_sound() {
+      @is_sound() and @keeps_references(old self) and @narrows(old @allowed(), parsed[..done])
+    }
+
     root = logic.constrain(edit @graph, @catalog.current, added)
     if root == node.forbidden { fail Refusal.no_model_left(line) }
     @graph.release(replace(edit @catalog.current, root))
   }
 }
 
+spec fn Store.narrows(self, before: Meaning, rules: [(Int, rule.Rule)]) -> Bool {
+  every combination: Combination {
+    @allowed().allows(combination)
+      == (before.allows(combination) and every numbered in rules { numbered.1.allows(combination) })
+  }
+}
+
 // Keeps the combinations that are allowed now, under a name.
 pub fn Store.save(edit self, name: Str) {
+  claim if succeeds { @catalog.references.get(name) == @current() }
+
   if not rule.is_name(name) { fail Refusal.bad_name(name) }
   if @catalog.references.has(name) { fail Refusal.reference_exists(name) }
   @graph.retain(@catalog.current)
@@ -124,6 +190,8 @@ pub fn Store.save(edit self, name: Str) {
 
 // Goes back to a reference's combinations, in place of the current rules.
 pub fn Store.restore(edit self, name: Str) {
+  claim if succeeds { @catalog.references.get(name)?.root == @catalog.current }
+
   root = @reference_named(name).root
   @graph.retain(root)
   @graph.release(replace(edit @catalog.current, root))
@@ -162,6 +230,9 @@ pub data Pass { nodes_before: Int, nodes_after: Int, swaps: Int }
 // Makes a reordering pass, which commits each swap. `on_swap` then gets the options that are now
 // above and below, and the number of nodes.
 pub fn Store.reorder(edit self, on_swap: fn(Str, Str, Int)) -> Pass {
+  // Wherever a kill stops it, the last commit is as sound as the store was, with the same meanings.
+  claim before Diagram.commit(committed) { committed.preserves(old @graph) }
+
   // A swap's commit doesn't save the catalog, so any earlier change has to go first.
   @commit()
 
@@ -177,6 +248,12 @@ pub fn Store.reorder(edit self, on_swap: fn(Str, Str, Int)) -> Pass {
 }
 
 pub fn Store.count(edit self, selection: Selection) -> Nat {
+  claim if succeeds and @graph.pages.reads_back and old @is_sound() {
+    if @subject_of(selection) returns subject and @picks(subject, selection) returns picks {
+      result.value() == query.model_count(@graph.model.meaning(subject.root), picks, [])
+    }
+  }
+
   subject = @subject_of(selection)
   picks = @picks(subject, selection)
   query.count(edit @graph, subject.root, picks)
@@ -184,6 +261,20 @@ pub fn Store.count(edit self, selection: Selection) -> Nat {
 
 // Returns each option's name and the choice that's left for it, or none if there's no valid model.
 pub fn Store.choices(edit self, selection: Selection) -> List<(Text, Choice)>? {
+  claim if succeeds and @graph.pages.reads_back and old @is_sound() {
+    if @subject_of(selection) returns subject and @picks(subject, selection) returns picks {
+      meaning = @graph.model.meaning(subject.root)
+      (result is not none) == query.has_model(meaning, picks)
+        and if result is some(listed) {
+          every option, item in listed {
+            @catalog.options.get(item.0) == option
+              and item.1.can_have == query.is_possible(meaning, picks, option, true)
+              and item.1.can_lack == query.is_possible(meaning, picks, option, false)
+          }
+        }
+    }
+  }
+
   subject = @subject_of(selection)
   picks = @picks(subject, selection)
   found = try query.choices(edit @graph, subject.root, picks)
@@ -211,18 +302,55 @@ fn Store.subject_of(self, selection: Selection) -> Reference {
 }
 
 fn Store.picks(self, subject: Reference, selection: Selection) -> List<Bool?> {
+  claim if succeeds {
+    result.size == max(subject.option_count, @catalog.options.size)
+      and every option, pick in result {
+        pick
+          == if @names_option(selection.having, option) {
+            some(true)
+          } else if @names_option(selection.lacking, option) or option >= subject.option_count {
+            some(false)
+          } else {
+            none
+          }
+      }
+  }
+
   var picks = List<Bool?>.filled(subject.option_count, none)
 
   // Its nodes never ask about later options, so fixing those just keeps them out of the count.
   picks.grow_to(@catalog.options.size, false)
-  for name in selection.having { picks[@option_named(subject, name)] = true }
-  for name in selection.lacking {
+  spec blank = picks
+  for done, name in selection.having {
+    invariant every option, pick in picks {
+      pick
+        == if @names_option(selection.having[..done], option) { some(true) } else { blank[option] }
+    }
+
+    picks[@option_named(subject, name)] = true
+  }
+
+  spec having = picks
+  for done, name in selection.lacking {
+    invariant every option, pick in picks {
+      pick
+        == if having[option] != true and @names_option(selection.lacking[..done], option) {
+          some(false)
+        } else {
+          having[option]
+        }
+    }
+
     option = @option_named(subject, name)
     if picks[option] == true { fail Refusal.picked_both_ways(name) }
     picks[option] = false
   }
 
   picks
+}
+
+spec fn Store.names_option(self, names: [Text], option: Int) -> Bool {
+  any name in names { @catalog.options.get(name) is some(id) and id == option }
 }
 
 fn Store.option_named(self, subject: Reference, name: Str) -> OptionId {
