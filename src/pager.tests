@@ -102,3 +102,47 @@ test "a damaged page is reported" {
   io.open_to_write("store/pages").write_at(each(0..3) * page.size + 100, "rot")
   expect stored_version() fails Damaged { .. }
 }
+
+type Action = allocate | free(u8) | fill(u8, u8) | commit | trim | reopen
+type Actions = List<Action> where it.size <= 40
+type SmallCache = Int where 1 <= it <= 4
+
+// The proofs about the diagram take this on trust.
+test "a page reads back as it was last written, and is never handed out twice" (
+  actions: Actions,
+  cache: SmallCache,
+) {
+  create_version_1()
+  var pager = open("store", :writing, cache)
+  var filled = Map<page.Number, u8>.of_pairs([(1, 1), (2, 1)]), committed = copy filled
+  for action in actions {
+    numbers = filled.keys()
+    match action {
+      :allocate => {
+        number = pager.allocate()
+        expect number != header_page and not filled.has(number)
+        filled[number] = 0
+      }
+      :free(index) => if numbers.get(Int(index) % 6) is some(number) {
+        pager.free(number)
+        _ = filled.swap_remove(number)
+      }
+      :fill(index, byte) => if numbers.get(Int(index) % 6) is some(number) {
+        pager.change(number).fill(byte)
+        filled[number] = byte
+      }
+      :commit | :trim => {
+        pager.commit()
+        if action is :trim { pager.trim_log() }
+        committed = filled
+      }
+      :reopen => {
+        pager.close()
+        pager = open("store", :writing, cache)
+        filled = committed
+      }
+    }
+
+    for number, byte in filled { expect pager.is_filled(number, byte) }
+  }
+}
