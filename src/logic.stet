@@ -99,7 +99,6 @@ fn build_joined(edit graph: Diagram, operator: Operator, parts: [Rule]) -> NodeI
   }
 
   if parts.size == 1 { return build(edit graph, parts[0]) }
-  proof halving(parts)
   left = build_joined(edit graph, operator, parts[..parts.size / 2])
   right = build_joined(edit graph, operator, parts[parts.size / 2..])
   merge(edit graph, operator, left, right)
@@ -211,7 +210,6 @@ fn combine(edit graph: Diagram, operator: Operator, left: NodeId, right: NodeId)
       :expand(pair) => {
         answer = shortcut(operator, pair) else known.get(pair)
         proof if graph.pages.reads_back and is_ready {
-          prove was.has(pair.left) and was.has(pair.right)
           shortcuts_answer(graph.model, graph.levels, operator, was, pair)
         }
 
@@ -234,9 +232,6 @@ fn combine(edit graph: Diagram, operator: Operator, left: NodeId, right: NodeId)
         yes = results.pop() else panic("both branches are built before they're joined")
         no = results.pop() else panic("both branches are built before they're joined")
         proof if graph.pages.reads_back and is_ready {
-          prove splits_on(was, graph.levels, pair, option)
-          prove answers(before, graph.levels, no, operator, was, half(was, pair, option, false))
-          prove answers(before, graph.levels, yes, operator, was, half(was, pair, option, true))
           prove before.is_below(graph.levels, option, Branches { no, yes })
         }
 

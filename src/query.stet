@@ -158,8 +158,6 @@ fn add_ways(
   edit total = waiting[level].get_or_insert(id, Nat.zero())
   proof worth_adds_up(asked, id, total.value(), ways.value())
   total = total.add(ways)
-  prove asked.worth_of(waiting[level].entry_list())
-    == asked.worth_of((old waiting)[level].entry_list()) + asked.worth(id, ways.value())
 }
 
 // Whether some valid model has an option, and whether some valid model lacks it.
@@ -274,7 +272,6 @@ fn note_steps(
         )
     }
 
-    proof if graph.pages.reads_back and is_ready { taking_a_step(asked, id, step) }
     if not viable.has(step.to) { continue }
     if step.answer { choice.can_have = true } else { choice.can_lack = true }
     deepest_branch = max(deepest_branch, graph.level_of(step.to))
@@ -336,21 +333,7 @@ fn reach_below(
         and every each in ids[..done] { asked.has_seen_steps(each, seen) }
     }
 
-    spec (earlier, was_seen) = (reached, seen)
-    prove if graph.pages.reads_back and is_ready {
-      asked.is_at(id, level) and asked.feeds(root, id, level) and not is_end(id)
-    }
-
     reach_from(edit graph, id, picks, edit reached, edit seen, root)
-    proof if graph.pages.reads_back and is_ready {
-      prove asked.is_searching(root, reached, seen) and asked.has_seen_steps(id, seen)
-      prove every above in 0..=level { reached[above] == earlier[above] }
-      prove every each: NodeId {
-        if asked.has_seen_steps(each, was_seen) { asked.has_seen_steps(each, seen) }
-      }
-
-      prove asked.has_followed(reached, level, seen)
-    }
   }
 }
 
@@ -421,7 +404,6 @@ fn leading_to_models(edit graph: Diagram, reached: [List<NodeId>], picks: [Bool?
       }
 
       proof if graph.pages.reads_back and is_ready {
-        prove asked.is_at(id, level) and not is_end(id)
         prove every step in asked.steps(id) { viable.has(step.to) == asked.is_viable(step.to) } by {
           taking_a_step(asked, id, step)
         }

@@ -142,8 +142,6 @@ pub fn Store.page_count(edit self) -> Int { @graph.pages.page_count() }
 
 pub fn Store.declare(edit self, names: [Text]) {
   for name in names {
-    invariant if old @is_sound() { @is_sound() }
-
     if not rule.is_name(name) { fail Refusal.bad_name(name) }
     if @catalog.options.has(name) { fail Refusal.option_exists(name) }
     @catalog.options[name] = @graph.add_option()

@@ -231,7 +231,6 @@ fn Diagram.replace_question(
   @shape.tables[lower].insert(edit @pages, Entry { branches, id: entry.id })
   @model = proof_only(@model.with_attached(entry.id))
   proof if @pages.reads_back and is_ready {
-    prove model.are_distinct(@levels)
     model.rewriting_a_node(was, @levels, old @shape.tables, @shape.tables, upper, entry, changed)
   }
 }

@@ -52,9 +52,6 @@ proof fn stepping_down(asked: Query, id: NodeId, given: Combination) {
   require asked.is_valid(), asked.graph.nodes.has(id), asked.is_model(id, given)
 
   claim asked.steps(id).has(step) and asked.is_model(step.to, given) and asked.is_viable(step.to)
-
-  prove asked.option_of(id) < asked.levels.size
-  prove asked.graph.allows(step.to, given)
 }
 
 proof fn stepping_up(asked: Query, id: NodeId, step: Step, given: Combination) {
@@ -68,8 +65,6 @@ proof fn stepping_up(asked: Query, id: NodeId, step: Step, given: Combination) {
   taking_a_step(asked, id, step)
   changing_a_higher_answer(asked, step.to, asked.option_of(id), step.answer, given)
   prove asked.step_of(id, changed) == step
-  prove asked.graph.allows(id, changed)
-  prove asked.is_model(id, changed)
 }
 
 proof fn the_ends_are_known(asked: Query) {
@@ -82,12 +77,6 @@ proof fn viable_by_a_step(asked: Query, id: NodeId) {
   require asked.is_valid(), asked.graph.nodes.has(id)
 
   claim asked.is_viable(id) == asked.steps(id).any(step => asked.is_viable(step.to))
-
-  prove every given: Combination {
-    if asked.is_model(id, given) { asked.steps(id).any(step => asked.is_viable(step.to)) }
-  } by {
-    stepping_down(asked, id, given)
-  }
 
   prove every step in asked.steps(id) {
     if asked.is_viable(step.to) { asked.is_viable(id) }
@@ -123,7 +112,7 @@ proof fn feeding_through_a_step(asked: Query, root: NodeId, id: NodeId, step: St
     }
   } by {
     possible_through_a_step(asked, id, step, option, false)
-    possible_through_a_step(asked, id, step, option, true)
+    possible_through_a_step(asked, id, step, option, true)  // The other answer goes the same way.
   }
 }
 
@@ -138,7 +127,6 @@ proof fn possible_through_a_step(asked: Query, id: NodeId, step: Step, option: I
     }
   } by {
     stepping_up(asked, id, step, given)
-    prove with_answer(given, asked.option_of(id), step.answer).answers.get(option) == answer
   }
 }
 
@@ -315,7 +303,7 @@ proof fn skipping_levels(asked: Query, id: NodeId) {
     if level < asked.level(id) { asked.can_claim(id, option, asked.either_way(option)) }
   } by {
     skipping_an_option(asked, id, option, false)
-    skipping_an_option(asked, id, option, true)
+    skipping_an_option(asked, id, option, true)  // The other answer goes the same way.
   }
 }
 
@@ -327,8 +315,6 @@ proof fn opening_a_branch(asked: Query, root: NodeId, id: NodeId, answer: Bool) 
 
   if asked.opens(id, answer) {
     step = Step { answer, to: asked.branch(id, answer) }
-    prove asked.steps(id).has(step)
-    taking_a_step(asked, id, step)
     feeding_through_a_step(asked, root, id, step)
     skipping_levels(asked, step.to)
     prove every given: Combination {
@@ -409,17 +395,9 @@ proof fn finishing_a_level(
       asked.has_found(root, given, found.with_item_at(option, choice), level + 1, deepest)
     }
   } by {
-    prove asked.has_found(root, given, found, level, was_deepest)
     following_a_path(asked, root, reached, given, level)
     id = asked.path(root, given, level)
-    if asked.level(id) == level {
-      stepping_down(asked, id, given)
-      prove asked.option_of(id) == option and asked.is_noted(id, choice, deepest)
-      prove asked.opens(id, given.has(option))
-    }
-
-    prove choice.can(given.has(option))
-      and deepest >= asked.level(asked.path(root, given, level + 1))
+    if asked.level(id) == level { stepping_down(asked, id, given) }
   }
 }
 

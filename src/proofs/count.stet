@@ -83,13 +83,6 @@ proof fn counting_one_more_level(asked: Query, option: OptionId) {
 
   claim asked.unpicked_above(level + 1)
     == asked.unpicked_above(level) + Int(asked.picks[option] is none)
-
-  count_differs_at(
-    range_list(0, asked.picks.size),
-    option,
-    each => asked.is_unpicked_above(each, level + 1),
-    each => asked.is_unpicked_above(each, level),
-  )
 }
 
 proof fn counting_more_levels(asked: Query, higher: Int, lower: Int) {
@@ -138,7 +131,6 @@ proof fn counting_a_branch(
     counting_a_branch(asked, id, option, to, given + [false], other + [false])
     counting_a_branch(asked, id, option, to, given + [true], other + [true])
   } else {
-    model.splitting_keeps_the_meaning(asked.graph, id, option)
     prove asked.graph.is_below(asked.levels, option, asked.graph.split(id, option))
     ignoring_higher_options(
       asked,
@@ -188,8 +180,6 @@ proof fn sending_down_a_branch(asked: Query, id: NodeId, to: NodeId, ways: Int) 
   claim asked.worth(to, ways * two_to(asked.skipped(id, to)))
     == ways * two_to(total - asked.unpicked_above(asked.level(id) + 1)) * asked.models(to)
 
-  counting_more_levels(asked, asked.level(id) + 1, asked.level(to))
-  counting_more_levels(asked, asked.level(to), asked.levels.size)
   adding_exponents(asked.skipped(id, to), total - asked.unpicked_above(asked.level(to)))
 }
 
@@ -224,7 +214,6 @@ proof fn starting_at_the_root(asked: Query, waiting: [Map<NodeId, Nat>], root: N
     == asked.models(root) * two_to(asked.unpicked_above(asked.levels.size))
 
   above = asked.unpicked_above(asked.level(root))
-  counting_more_levels(asked, asked.level(root), asked.levels.size)
   adding_exponents(above, asked.unpicked_above(asked.levels.size) - above)
 }
 

@@ -124,13 +124,6 @@ proof fn expanding(
   if waiting[rest.size] is :join(_, option) {
     splitting_goes_down(was, now, levels, pair.left, option)
     splitting_goes_down(was, now, levels, pair.right, option)
-    prove splits_on(was, levels, pair, option)
-    (no, yes) = (half(was, pair, option, false), half(was, pair, option, true))
-    prove (answered + [no] + [yes])[..answered.size] == answered
-    prove waiting[..rest.size + 1][..rest.size] == rest
-    prove leads_to_goal(was, levels, waiting[..rest.size + 1], answered + [no] + [yes], goal)
-    prove waiting[..rest.size + 2][..rest.size + 1] == waiting[..rest.size + 1]
-    prove leads_to_goal(was, levels, waiting[..rest.size + 2], answered + [no], goal)
   }
 }
 

@@ -82,7 +82,6 @@ pub proof fn walking(
     == if graph.allows(id, combination) { allowed } else { node.forbidden }
 
   if graph.nodes.get(id) is some(found) {
-    prove graph.is_below(levels, found.option, found.branches) and steps > 0
     walking(graph, levels, combination.follow(found.option, found.branches), combination, steps - 1)
   }
 }

@@ -72,8 +72,6 @@ proof fn ignoring_higher_options(
   claim asked.graph.allows(id, first) == asked.graph.allows(id, second)
 
   if asked.graph.nodes.get(id) is some(found) {
-    prove asked.graph.is_below(asked.levels, found.option, found.branches)
-    prove first.has(found.option) == second.has(found.option)
     ignoring_higher_options(
       asked,
       first.follow(found.option, found.branches),

@@ -186,7 +186,7 @@ proof fn regrouping_keeps_the_meaning(
   splitting_keeps_the_meaning(was, entry.branches.no, lower)
   splitting_keeps_the_meaning(was, entry.branches.yes, lower)
   splitting_keeps_the_meaning(was, branches.no, upper)
-  splitting_keeps_the_meaning(was, branches.yes, upper)
+  splitting_keeps_the_meaning(was, branches.yes, upper)  // So all four grandchildren are reached.
 }
 
 // Whether one model is another with a detached node rewritten.
