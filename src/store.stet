@@ -264,7 +264,7 @@ pub fn Store.choices(edit self, selection: Selection) -> List<(Text, Choice)>? {
       meaning = @graph.model.meaning(subject.root)
       (result is not none) == query.has_model(meaning, picks)
         and if result is some(listed) {
-          every option, item in listed {
+          listed.size == subject.option_count and every option, item in listed {
             @catalog.options.get(item.0) == option
               and item.1.can_have == query.is_possible(meaning, picks, option, true)
               and item.1.can_lack == query.is_possible(meaning, picks, option, false)

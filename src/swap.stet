@@ -8,6 +8,13 @@ pub fn Diagram.swap(edit self, level: Size) {
   require level + 1 < @option_count()
   claim if @pages.reads_back { old @pages.reads_back }
 
+  claim if succeeds {
+    was_order = old @shape.order
+    @shape.order == was_order
+      .with_item_at(level, was_order[level + 1])
+      .with_item_at(level + 1, was_order[level])
+  }
+
   // The diagram is still sound, and each root has the same references and the same combinations.
   claim if succeeds and @pages.reads_back and old @is_sound() {
     @is_sound() and @model.holds_the_same(was)
