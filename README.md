@@ -46,6 +46,7 @@ the tightest to the loosest: `not`, `and`, `or`, and then one of `requires`, `ex
   id and its meaning. A pass moves each option up and down, with a commit for each swap.
 - **The rest.** rule and logic turn text into nodes, query counts and lists, audit is `check`, and
   store is the engine's interface, which main drives.
+- **Proofs.** model describes the diagram for the claims, and src/proofs has their lemmas. Neither runs.
 
 `--cache-pages N` bounds the page cache, which is 64 MiB by default. Beyond that, a command takes
 working memory in proportion to the nodes that it visits. On one machine, 1.6 million nodes took 3 s
@@ -54,23 +55,56 @@ over n options makes up to about 2n² swaps and syncs each, so it's slow on a di
 
 ## What's proved, and what isn't
 
-Proved:
-- A commit to the log succeeds only after a write and then a sync. A checkpoint removes the log only
-  after a sync that follows all of its writes. A pass commits each swap by itself.
+A store is *sound* if no two nodes are duplicates, every node is in order, in use and in its hash
+table, and every reference count is just the number of branches and roots that lead to its node.
+
+Proved of the diagram, for each command that succeeds on a sound store:
+- It leaves the store sound, and a new store is sound. So is the diagram at each commit of a pass, even
+  one that goes on to fail.
+- A swap or a pass doesn't change which combinations the current rules or any reference allow. No
+  command changes what a reference allows, and only adding rules and `restore` change the current rules.
+- Adding rules leaves just the combinations that were allowed before and follow every one of them, as
+  they were parsed.
+- `count` gives the exact number of allowed combinations that fit `--with` and `--without`. That
+  doesn't depend on the order of the options, so reordering can't change it.
+- `choices` finds that an option can be had, or done without, just when some valid model does so.
+- Each hash table acts as a map, through any inserts, removals and resizes.
+
+Those proofs stop at the pages. They take it on trust that a node or a hash table's slot reads back as
+it was last written, that a new table is empty, and that a new node gets a slot that isn't in use. The
+four calls of `Pager.suppose` state that. They also start from a sound store, and don't show that the
+next run opens the one that was committed. They leave out `check`, and don't rule out a command that
+fails: a hash table refuses a duplicate or a missing entry as damage, which is checked on every call,
+and it's only tested that a sound store never comes to that.
+
+Proved of the files:
+- A change succeeds only after its commit. A commit to the log succeeds only after a write and then a
+  sync. A checkpoint removes the log only after a sync that follows all of its writes.
+- A pass commits each swap by itself, and after each one its log's commits take no more pages than
+  the cache has. It empties the log only after that swap's commit.
 - Opening a store takes its lock before it looks at the log, and a reader never runs recovery.
 - In an open store, a reference keeps its root's id until that reference is dropped.
-- When a swap regroups one node's four grandchildren, the same two answers still lead to the same one.
-- The shortcuts that are taken in combining two rules give the right answer.
-- A node reads back from its page as it was written, and writing it changes no other part of the page.
+- A node or a hash table's entry decodes as it was encoded, and encoding it changes no other part of
+  its page.
 
 Checked on every call, with a proof that it can't succeed otherwise:
 - A completed pass ends no larger than it began, or than any arrangement that it tried.
 - A rule isn't accepted if it leaves the diagram that forbids everything.
 
 Only tested:
-- Rules, counts and choices are right, and whole swaps and passes change no answer, for the current
-  rules or a saved reference. These are compared with truth tables of 6 and of 20 options.
-- After a kill, a power cut or a disk error, each change is whole or absent, no two nodes are
-  duplicates and every reference count is right. Those faults are simulated, and a script also kills the
-  real program. `check` verifies the nodes and counts of any store.
+- What the diagram's proofs take on trust: the page cache, the allocation of pages and slots, and saving
+  and loading the names and levels. The cache is compared with a plain map.
+- Parsing the command line and the rules, and printing the answers. Whole commands are compared with
+  truth tables of 6 and of 20 options.
+- Declaring more options leaves a reference's count and choices as they were.
+- After a kill, a power cut or a disk error, each change is whole or absent, and the store is sound.
+  - Each kind of change meets simulated faults on a small store. `declare`, `rule`, `save`, `drop` and
+    `swap` also meet a sample of them on one whose names, levels and hash tables span pages, and
+    `reorder` on one whose names and hash tables do.
+  - A small pass meets a power cut and a disk error at every write, including those of its
+    checkpoints, and loses no swap that it reported.
+  - A script kills the real program in passes and in each kind of change but `init`. It fails unless
+    enough of its kills land while there's a log.
+- `check` finds what's wrong with a store. It's tried on each kind of fault, and on a change to each
+  number in every node and hash table entry of one diagram.
 - Commands that run at once act as if they took turns.
