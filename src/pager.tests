@@ -146,3 +146,28 @@ test "a page reads back as it was last written, and is never handed out twice" (
     for number, byte in filled { expect pager.is_filled(number, byte) }
   }
 }
+
+// Goes as far as the checkpoint that a pass makes between two swaps.
+fn outgrow_the_cache() -> Pager {
+  var pager = open("store", :writing, 2)
+  pager.commit_version(2)
+  pager
+}
+
+test "a commit survives a disk that begins to fail just as its log is removed" {
+  create_version_1()
+  var rehearsal = outgrow_the_cache()
+  changes_before = Fs.changes_tried
+  rehearsal.trim_log()
+  change_count = Fs.changes_tried - changes_before
+  rehearsal.close()
+  io.remove_tree("store")
+
+  // A checkpoint's last change syncs the folder. One more change works, and the next one fails.
+  create_version_1()
+  var pager = outgrow_the_cache()
+  Fs.failing_changes = [change_count - 1, 1]
+  expect pager.trim_log() fails io.Error { .. }
+  pager.close() catch io.Error(_) {}
+  expect stored_version() == 2
+}
