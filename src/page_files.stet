@@ -93,6 +93,9 @@ pub fn PageFiles.checkpoint(edit self) {
   claim before io.remove(_, _) { io.File.sync returned _ and io.File.write_at never failed }
   claim before io.File.write_at(_, _, _) { not io.File.sync called }
 
+  // Another checkpoint would cut pages off, so none may use a log that might be gone from the disk.
+  claim if io.remove called { @log is none }
+
   edit log = @log else return
   log.roll_back()
 

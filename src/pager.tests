@@ -171,3 +171,55 @@ test "a commit survives a disk that begins to fail just as its log is removed" {
   pager.close() catch io.Error(_) {}
   expect stored_version() == 2
 }
+
+// Like `advance`, but as a pass does it: with a checkpoint partway, and closing after any failure.
+fn advance_and_trim(from: u8) -> u8 {
+  var saved = from
+  var pager = open("store", :writing, 2) catch io.Error(_) { return saved }
+  for version in from + 1..=from + 2 {
+    {
+      pager.commit_version(version)
+      saved = version
+      pager.trim_log()
+    } catch io.Error(_) {
+      break
+    }
+  }
+
+  pager.close() catch io.Error(_) {}
+  saved
+}
+
+type SecondFault = failed_call | power_cut
+
+// The second fault may meet the run as it cleans up, or the next run as it recovers.
+test "no disk error, and no fault that follows it, loses a commit" {
+  set_time_limit(120s)
+  second_fault = each(SecondFault.all)
+  create_version_1()
+  start = Fs.files["store/pages"]
+  changes_before = Fs.changes_tried
+  _ = advance_and_trim(1)
+  change_count = Fs.changes_tried - changes_before
+
+  Disk.garbles_torn_writes = true
+  for first in 0..change_count {
+    for gap in 0..change_count {
+      io.remove("store/log")
+      io.save("store/pages", start)
+      match second_fault {
+        :failed_call => Fs.failing_changes = [first, gap]
+        :power_cut => {
+          Fs.failing_changes = [first]
+          Disk.power_loss_after = first + 1 + gap
+        }
+      }
+
+      saved = advance_and_trim(1)
+      open("store", :writing, 2).close() catch io.Error(_) {}
+      Fs.failing_changes = []
+      Disk.restart(gap)
+      expect saved <= stored_version() <= saved + 1
+    }
+  }
+}
