@@ -109,6 +109,8 @@ pub fn PageFiles.checkpoint(edit self) {
   }
 
   @pages.sync()
-  io.remove(log_path(@folder))
+
+  // A removal that fails may still have happened.
   @log = none
+  io.remove(log_path(@folder))
 }
