@@ -155,3 +155,22 @@ test "a fault at any write of a pass, or of its checkpoints, loses no swap that 
 
   expect interrupted_checkpoints.count(reported => 0 < reported < all_swaps.size - 1) >= 3
 }
+
+test "a killed run's log isn't applied to a backup that was copied over its pages" {
+  var engine = open("store", :creating, 8)
+  engine.declare(["a", "b", "c"])
+  engine.add_rules("a or b")
+  engine.commit()
+  engine.close()
+  backup = io.read("store/pages")
+
+  run(:add_rule(:letter(:c)), :closed)
+  run(:save(:spring), :killed_after_commit)
+  io.save("store/pages", backup)
+  expect open("store", each(Access.all), 8) fails Damaged { .. }
+  expect io.read("store/pages") == backup
+
+  io.remove("store/log")
+  engine = open("store", :reading, 8)
+  expect engine.count(Selection {}) == Nat.from_u64(6)
+}
