@@ -223,3 +223,67 @@ test "no disk error, and no fault that follows it, loses a commit" {
     }
   }
 }
+
+// Puts these files in the store's place, and recovers it.
+fn recovered_pages(pages: [u8], log: [u8]) -> List<u8> {
+  io.save("store/pages", pages)
+  io.save("store/log", log)
+  open("store", :writing, 2).close()
+  io.read("store/pages")
+}
+
+fn pages_after_commit(version: u8) -> List<u8> {
+  var pager = open("store", :writing, 2)
+  pager.commit_version(version)
+  pager.close()
+  io.read("store/pages")
+}
+
+test "a log is used just with pages that it starts from or leads through, wherever it's cut" {
+  create_version_1()
+  first = io.read("store/pages")
+  rival = pages_after_commit(9)
+  io.save("store/pages", first)
+  second = pages_after_commit(2)
+
+  // The log leads from version 2 to version 4. These are its sizes at each of them.
+  var pager = open("store", :writing, 2), log_sizes: List<Int> = [page.size]
+  for version in [u8(3), 4] {
+    pager.commit_version(version)
+    log_sizes.push(io.read("store/log").size)
+  }
+
+  _ = take pager
+  log = io.read("store/log")
+  third = recovered_pages(second, log[..log_sizes[1]])
+  fourth = recovered_pages(second, log)
+  fifth = pages_after_commit(5)
+
+  // Each has the version that the log must reach to fit it, or none if the log can't.
+  candidates: List<(List<u8>, Int?)> = [
+    (second, 2),
+    (third, 3),
+    (fourth, 4),
+    (concat([fourth[..2 * page.size], second[2 * page.size..]]), 4),  // a checkpoint, cut short
+    (first, none),
+    (fifth, none),
+    (rival, none),
+    (copy second[..page.size], none),
+    ([], none),
+  ]
+
+  for (pages, needed) in candidates {
+    for cut in page.size..=log.size by page.size {
+      io.save("store/pages", pages)
+      io.save("store/log", log[..cut])
+      reached = 1 + log_sizes.count(size => size <= cut)
+      if needed is some(version) and version <= reached {
+        expect Int(stored_version()) == reached
+        expect recovered_pages(pages, log[..cut]) == [second, third, fourth][reached - 2]
+      } else {
+        for access in Access.all { expect open("store", access, 2) fails Damaged { .. } }
+        expect io.read("store/pages") == pages and io.read("store/log") == log[..cut]
+      }
+    }
+  }
+}
