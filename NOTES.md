@@ -30,5 +30,8 @@
 - Readers share a store. A change waits to have it alone, and a pass holds it from start to end.
 - A change that exits with 3 may still have been made, wholly. One whose commit is safe in the log
   exits with 0 even if the log can't be emptied, and warns of that.
-- A log that a killed run leaves is part of the store, so copy or restore the folder as a whole. Damage
-  to that log's last commit looks like a torn write, and the commit is left out. Other damage is reported.
+- A log that a killed run leaves is part of the store, so copy the folder as a whole. If the pages
+  beside it are of another version, as when a backup is copied over them, every command exits with 4
+  and changes nothing. Removing the log then gives the backup.
+- Damage to the end of a log looks like a torn write, so the commits there are left out, unless the
+  pages already show them. That, and damage before a commit that can be read, is reported.

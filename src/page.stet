@@ -10,6 +10,10 @@ const checksum_at = size - 8
 
 pub type Number = u32
 
+// Every commit changes the first page, so its checksum stands for one version of one store.
+pub const first: Number = 0
+pub type Version = u64
+
 // The files hold something that this program can't have left there.
 pub data Damaged { what: Text }
 

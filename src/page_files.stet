@@ -31,6 +31,10 @@ pub fn open(folder: Path, access: Access) -> PageFiles {
 
   pages.lock(shared: access is :reading)
   var files = PageFiles { folder, pages, log: redo_log.open(log_path(folder)) }
+  if not files.belong_together() {
+    fail Damaged { what: "its log doesn't fit its pages. If those are a backup, remove the log" }
+  }
+
   if access is not :reading { files.recover() }
 
   is_blank = files.pages.size() == 0 and files.logged_pages() == 0
@@ -53,6 +57,21 @@ fn open_pages(folder: Path, access: Access) -> io.File {
 
 fn log_path(folder: Path) -> Path { "{folder}/log" }
 
+// They don't if `pages` was replaced, or if the log has lost a commit that was being copied there.
+fn PageFiles.belong_together(self) -> Bool {
+  log = @log else return true
+  if @pages.size() < Int(log.base_pages) * page.size { return false }
+  version = @stored_version() else return true
+  log.continues(version)
+}
+
+// The version in `pages`. It's none if the first page is missing, or a checkpoint tore it.
+fn PageFiles.stored_version(self) -> page.Version? {
+  bytes = try @pages.read_exact(0, page.size)
+  if page.sealed_number(bytes) != page.first { return none }
+  page.checksum(bytes)
+}
+
 fn PageFiles.recover(edit self) {
   if @log is some(log) and @logged_pages() > 0 { log.save_again(log_path(@folder)) }
   @checkpoint()
@@ -69,7 +88,8 @@ pub fn PageFiles.read(self, number: page.Number, edit bytes: [u8]) {
 // Seals a page, and adds it to the open transaction.
 pub fn PageFiles.write(edit self, number: page.Number, edit bytes: [u8]) {
   if @log is none {
-    @log = redo_log.create(log_path(@folder), u32(@pages.size() / page.size))
+    base_pages = u32(@pages.size() / page.size)
+    @log = redo_log.create(log_path(@folder), base_pages, @stored_version() else 0)
   }
 
   edit log = @log else panic("the log was just created")

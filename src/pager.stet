@@ -5,10 +5,11 @@ import ./page { Damaged }
 import ./page_files { Access, PageFiles }
 
 // Page 0 is the header. The last character of its mark is the version of the format.
-pub const header_page: page.Number = 0
+pub const header_page = page.first
 const mark = "buildable pages1"
 const page_count_at = 16
 const first_free_at = 20
+const stamp_at = 24
 
 // Nodes have 32-bit ids, which reach 64 GiB of pages.
 pub const max_pages = 1 << 24
@@ -119,6 +120,8 @@ pub fn Pager.next_free(edit self, number: page.Number) -> page.Number {
 
 // Makes every change since the last commit durable, all at once.
 pub fn Pager.commit(edit self) {
+  // The stamp is random, since a counter would match in two copies that went different ways.
+  @change(header_page).store_le64(stamp_at, Random.bytes(8).load_le64(0))
   for number in @dirty.keys() { @write_out(@frame_of[number] - 1) }
   @files.commit()
 }

@@ -12,6 +12,7 @@ const commit_number: page.Number = 0xffff_ffff
 // Offsets in both kinds of record, in the header, and in a commit record.
 const salt_at = 0
 const base_pages_at = 8
+const base_version_at = 16
 const first_slot_at = 8
 const digest_at = 16
 
@@ -21,6 +22,10 @@ pub type RedoLog {
   salt: u64,
   // How many pages the store had when the log began. The log has every page past those.
   pub readonly base_pages: u32,
+  // The store's version when the log began. It's 0 in a new store, or if an older program made it.
+  base_version: page.Version,
+  // The version that each commit made.
+  versions: Set<page.Version> = Set(),
   // The slot of each page's latest committed version.
   committed: Map<page.Number, Int> = Map(),
   // The slot after the last commit record, where the open transaction begins.
@@ -31,14 +36,15 @@ pub type RedoLog {
 data Written { slot: Int, checksum: u64 }
 
 // Starts an empty log, in place of any other.
-pub fn create(path: Path, base_pages: u32) -> RedoLog {
+pub fn create(path: Path, base_pages: u32, base_version: page.Version = 0) -> RedoLog {
   salt = Random.bytes(8).load_le64(0)
   var header = page.blank()
   header.store_le64(salt_at, salt)
   header.store_le32(base_pages_at, base_pages)
+  header.store_le64(base_version_at, base_version)
   page.seal(edit header, header_number)
   io.save(path, header)
-  RedoLog { file: io.open_to_write(path, create: false), salt, base_pages }
+  RedoLog { file: io.open_to_write(path, create: false), salt, base_pages, base_version }
 }
 
 // Opens the log that an earlier run left, if it left one, to read its committed pages.
@@ -54,6 +60,7 @@ pub fn open(path: Path) -> RedoLog? {
     file,
     salt: bytes.load_le64(salt_at),
     base_pages: bytes.load_le32(base_pages_at),
+    base_version: bytes.load_le64(base_version_at),
   }
 
   for slot in 1..slots {
@@ -78,6 +85,12 @@ fn RedoLog.replay(edit self, slot: Int, bytes: [u8]) {
 
     if bytes.load_le64(digest_at) == @digest() { @accept_pending() }
   }
+}
+
+// Whether the log starts from this version of the store, or leads through it. An older program's
+// log doesn't say where it starts, so it's taken on trust.
+pub fn RedoLog.continues(self, version: page.Version) -> Bool {
+  version == @base_version or @versions.has(version) or (@base_pages > 0 and @base_version == 0)
 }
 
 // Reads the latest version of a page, and returns false if the log has none.
@@ -140,6 +153,7 @@ fn RedoLog.digest(self) -> u64 {
 
 fn RedoLog.accept_pending(edit self) {
   for number, written in @pending { @committed[number] = written.slot }
+  if @pending.get(page.first) is some(written) { @versions.add(written.checksum) }
   @end = @next_slot() + 1
   @pending.clear()
 }

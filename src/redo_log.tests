@@ -73,3 +73,10 @@ test "blocks of an older log aren't replayed" {
   overwrite_from(1, older[page.size..])
   expect recovered().is_empty()
 }
+
+test "a log that an older program made, with no base version, fits any pages" {
+  (base_pages, base_version, fits) = each((3, 0, true), (3, 7, true), (3, 8, false), (0, 0, false))
+  _ = create("log", u32(base_pages), u64(base_version))
+  log = open("log") else panic("the test made a log")
+  expect log.continues(7) == fits
+}
