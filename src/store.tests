@@ -174,3 +174,24 @@ test "a killed run's log isn't applied to a backup that was copied over its page
   engine = open("store", :reading, 8)
   expect engine.count(Selection {}) == Nat.from_u64(6)
 }
+
+test "a change stays with its own store when a backup takes the folder's place" {
+  var engine = open("store", :creating, 8)
+  engine.declare(["a", "b"])
+  engine.commit()
+  engine.close()
+  backup = io.read("store/pages")
+
+  engine = open("store", :writing, 8)
+  io.rename("store", "moved")
+  io.make_folders("store")
+  io.save("store/pages", backup)
+  engine.add_rules("a")
+  engine.commit()
+  _ = take engine
+
+  for (folder, count) in [("moved", 2), ("store", 4)] {
+    var found = open("./{folder}", :reading, 8)
+    expect found.count(Selection {}) == Nat.from_u64(u64(count))
+  }
+}
