@@ -3,6 +3,7 @@ import server/scenarios {
   CommandResult, check_all_or_nothing, check_concurrent, power_loss, read_file_bytes, run_command,
   write_file,
 }
+import sim
 import ./page
 
 const rules = """
@@ -244,5 +245,58 @@ test "whatever interrupts a pass over wide levels, the store is sound" with scen
     expect models("check").starts_with("ok") and models("references") == references
     expect models("count") == "192\n" and models("count --at matched") == "256\n"
     expect models("count --without b0 --with a3") == "32\n"
+  })
+}
+
+fn rename(from: Path, to: Path) {
+  outcome = scenarios.main_host().edit_disk(disk => {
+    with Fs = edit disk { Fs.rename(:path(from), :path(to)) }
+  })
+
+  expect outcome is :done
+}
+
+fn describe_store(folder: Str) -> List<CommandResult> {
+  ["check", "order", "count"].map(command => run_command("{folder} {command}"))
+}
+
+test "whenever the folder is replaced, a change is made to just the old store or the new"
+    with scenarios {
+  with_scooters(() => {
+    backup = read_file_bytes("s/pages") else panic("the store was made")
+    _ = models("rule 'eu or brakes'")
+    current = read_file_bytes("s/pages") else panic("the store was made")
+
+    // What each store looks like before the change, and after it.
+    change = "--cache-pages 2 rule small"
+    looks = [current, backup].map(pages => {
+      write_file("sample/pages", pages)
+      before = describe_store("sample")
+      expect run_command("sample {change}") == CommandResult {}
+      (before, describe_store("sample"))
+    })
+
+    var operation = 1
+    loop {
+      write_file("s/pages", current)
+      write_file("new/pages", backup)
+      (outcome, replaced) = sim.pause_at_file_operation(
+        operation,
+        1m,
+        () => run_command("s {change}"),
+        _ => {
+          rename("s", "./old{operation}")
+          rename("new", "s")
+        },
+      )
+
+      expect outcome == CommandResult {}
+      if replaced is none { break }
+      found = (describe_store("old{operation}"), describe_store("s"))
+      expect found == (looks[0].1, looks[1].0) or found == (looks[0].0, looks[1].1)
+      operation += 1
+    }
+
+    expect operation > 20
   })
 }
