@@ -28,6 +28,8 @@
   starts from there.
 - Freed pages and node slots are used again, but the file never gets shorter. It can't pass 64 GiB.
 - Readers share a store. A change waits to have it alone, and a pass holds it from start to end.
+- A command works on the store that's in STORE when its turn comes, and stays with it if the folder is
+  then moved. STORE may be a link, but its two files can't be.
 - A change that exits with 3 may still have been made, wholly. One whose commit is safe in the log
   exits with 0 even if the log can't be emptied, and warns of that.
 - A log that a killed run leaves is part of the store, so copy the folder as a whole. If the pages

@@ -9,28 +9,28 @@ pub type Access = reading | writing | creating
 
 pub type OpenError = no_store | store_exists
 
+const pages_name = "pages"
+
 pub type PageFiles {
-  folder: Path,
+  // Both files are reached through this handle, so they stay together if the folder is moved.
+  folder: io.Folder,
   // This handle holds the store's lock.
   pages: io.File,
-  log: RedoLog?,
+  log: RedoLog? = none,
 }
 
 // Waits for the store's lock, and opens it as of its last commit.
-pub fn open(folder: Path, access: Access) -> PageFiles {
+pub fn open(path: Path, access: Access) -> PageFiles {
   // A reader leaves recovery to the next writer, and nobody looks at the log without the lock.
   claim if access is :reading {
-    PageFiles.recover never called and io.open_to_write never called
+    PageFiles.recover never called and io.Folder.open_to_write never called
   }
 
   claim before redo_log.open(_) { io.File.lock returned _ }
 
-  pages = open_pages(folder, access) catch io.Error { reason: :missing, .. } {
-    fail OpenError.no_store
-  }
+  var files = lock(path, access) catch io.Error { reason: :missing, .. } { fail OpenError.no_store }
 
-  pages.lock(shared: access is :reading)
-  var files = PageFiles { folder, pages, log: redo_log.open(log_path(folder)) }
+  files.log = redo_log.open(files.folder)
   if not files.belong_together() {
     fail Damaged { what: "its log doesn't fit its pages. If those are a backup, remove the log" }
   }
@@ -43,19 +43,31 @@ pub fn open(folder: Path, access: Access) -> PageFiles {
   files
 }
 
-fn open_pages(folder: Path, access: Access) -> io.File {
-  path: Path = "{folder}/pages"
-  match access {
-    :reading => io.open(path)
-    :writing => io.open_to_write(path, create: false)
-    :creating => {
-      io.make_folders(folder)
-      io.open_to_write(path)
+// Starts again if the store was replaced during the wait.
+fn lock(path: Path, access: Access) -> PageFiles {
+  loop {
+    folder = match access {
+      :reading => io.Folder.open_to_read(path)
+      :writing => io.Folder.open_to_edit(path)
+      :creating => io.Folder.open_or_create(path)
+    }
+
+    pages = if access is :reading {
+      folder.open(pages_name)
+    } else {
+      folder.open_to_write(pages_name, create: access is :creating)
+    }
+
+    pages.lock(shared: access is :reading)
+    if is_same(io.stat(path), folder.stat()) and is_same(folder.stat(pages_name), pages.stat()) {
+      return PageFiles { folder, pages }
     }
   }
 }
 
-fn log_path(folder: Path) -> Path { "{folder}/log" }
+fn is_same(named: io.Stat?, opened: io.Stat?) -> Bool {
+  named is some(one) and opened is some(other) and one.is_same_file(other)
+}
 
 // They don't if `pages` was replaced, or if the log has lost a commit that was being copied there.
 fn PageFiles.belong_together(self) -> Bool {
@@ -73,7 +85,7 @@ fn PageFiles.stored_version(self) -> page.Version? {
 }
 
 fn PageFiles.recover(edit self) {
-  if @log is some(log) and @logged_pages() > 0 { log.save_again(log_path(@folder)) }
+  if @log is some(log) and @logged_pages() > 0 { log.save_again(@folder) }
   @checkpoint()
 }
 
@@ -89,7 +101,7 @@ pub fn PageFiles.read(self, number: page.Number, edit bytes: [u8]) {
 pub fn PageFiles.write(edit self, number: page.Number, edit bytes: [u8]) {
   if @log is none {
     base_pages = u32(@pages.size() / page.size)
-    @log = redo_log.create(log_path(@folder), base_pages, @stored_version() else 0)
+    @log = redo_log.create(@folder, base_pages, @stored_version() else 0)
   }
 
   edit log = @log else panic("the log was just created")
@@ -110,11 +122,14 @@ pub fn PageFiles.logged_pages(self) -> Int {
 // transaction. If it's cut short, the log is still there to do it again.
 pub fn PageFiles.checkpoint(edit self) {
   // The log goes only once everything that was copied from it is synced.
-  claim before io.remove(_, _) { io.File.sync returned _ and io.File.write_at never failed }
+  claim before io.Folder.remove(_, _, _) {
+    io.File.sync returned _ and io.File.write_at never failed
+  }
+
   claim before io.File.write_at(_, _, _) { not io.File.sync called }
 
   // Another checkpoint would cut pages off, so none may use a log that might be gone from the disk.
-  claim if io.remove called { @log is none }
+  claim if io.Folder.remove called { @log is none }
 
   edit log = @log else return
   log.roll_back()
@@ -132,5 +147,5 @@ pub fn PageFiles.checkpoint(edit self) {
 
   // A removal that fails may still have happened.
   @log = none
-  io.remove(log_path(@folder))
+  @folder.remove(redo_log.name)
 }

@@ -5,6 +5,9 @@ import io
 import splitmix
 import ./page { Damaged }
 
+// The log's name in its store's folder.
+pub const name = "log"
+
 // The header and the commit records are sealed like pages, with numbers that no page has.
 const header_number: page.Number = 0xffff_fffe
 const commit_number: page.Number = 0xffff_ffff
@@ -36,20 +39,20 @@ pub type RedoLog {
 data Written { slot: Int, checksum: u64 }
 
 // Starts an empty log, in place of any other.
-pub fn create(path: Path, base_pages: u32, base_version: page.Version = 0) -> RedoLog {
+pub fn create(folder: io.Folder, base_pages: u32, base_version: page.Version = 0) -> RedoLog {
   salt = Random.bytes(8).load_le64(0)
   var header = page.blank()
   header.store_le64(salt_at, salt)
   header.store_le32(base_pages_at, base_pages)
   header.store_le64(base_version_at, base_version)
   page.seal(edit header, header_number)
-  io.save(path, header)
-  RedoLog { file: io.open_to_write(path, create: false), salt, base_pages, base_version }
+  folder.save(name, header)
+  RedoLog { file: folder.open_to_write(name, create: false), salt, base_pages, base_version }
 }
 
 // Opens the log that an earlier run left, if it left one, to read its committed pages.
-pub fn open(path: Path) -> RedoLog? {
-  file = io.open(path) catch io.Error { reason: :missing, .. } { return none }
+pub fn open(folder: io.Folder) -> RedoLog? {
+  file = folder.open(name) catch io.Error { reason: :missing, .. } { return none }
   var bytes = page.blank()
   if file.read_at(0, edit bytes) < page.size or page.sealed_number(bytes) != header_number {
     fail Damaged { what: "the log has no header" }
@@ -137,8 +140,8 @@ pub fn RedoLog.committed_pages(self) -> List<page.Number> { @committed.keys().so
 
 // Saves the committed part as a new file. Syncing an earlier run's log wouldn't make it durable:
 // if that run's own sync failed, its bytes still read back, but no later sync saves them.
-pub fn RedoLog.save_again(self, path: Path) {
-  io.save_with(path, add => @file.read_with(max_bytes: @end * page.size, add))
+pub fn RedoLog.save_again(self, folder: io.Folder) {
+  folder.save_with(name, add => @file.read_with(max_bytes: @end * page.size, add))
 }
 
 fn RedoLog.next_slot(self) -> Int { @end + @pending.size }

@@ -2,6 +2,8 @@ import system { FakeDisk }
 
 with Fs, Disk, FileInfo, FileControl = FakeDisk.new()
 
+fn here() -> io.Folder { io.Folder.open_to_edit(".") }
+
 fn RedoLog.put(edit self, number: page.Number, mark: u8) {
   var bytes = page.blank()
   bytes[0] = mark
@@ -11,7 +13,7 @@ fn RedoLog.put(edit self, number: page.Number, mark: u8) {
 
 // The first byte of each committed page, as a new run finds it.
 fn recovered() -> List<u8> {
-  log = open("log") else panic("the test made a log")
+  log = open(here()) else panic("the test made a log")
   log.committed_pages().map(number => {
     var bytes = page.blank()
     expect log.read(number, edit bytes)
@@ -21,7 +23,7 @@ fn recovered() -> List<u8> {
 
 // Slots 1 to 3 hold the first transaction, and 4 to 6 the second.
 fn two_commits() -> RedoLog {
-  var log = create("log", 0)
+  var log = create(here(), 0)
   log.put(0, 10)
   log.put(1, 11)
   log.commit()
@@ -36,7 +38,7 @@ fn overwrite_from(slot: Int, bytes: [u8]) {
 }
 
 test "only committed pages are recovered" {
-  expect open("log") is none
+  expect open(here()) is none
   var log = two_commits()
   log.put(0, 30)
   expect recovered() == [10, 21, 22]
@@ -51,7 +53,7 @@ test "a torn last transaction is left out whole" {
 test "damage before the last transaction is reported" {
   _ = two_commits()
   overwrite_from(each(0..4), "rot")
-  expect open("log") fails Damaged { .. }
+  expect open(here()) fails Damaged { .. }
 }
 
 test "a commit doesn't count if one of its pages is an earlier version" {
@@ -69,14 +71,14 @@ test "a commit doesn't count if one of its pages is an earlier version" {
 test "blocks of an older log aren't replayed" {
   _ = two_commits()
   older = io.read("log")
-  _ = create("log", 3)
+  _ = create(here(), 3)
   overwrite_from(1, older[page.size..])
   expect recovered().is_empty()
 }
 
 test "a log that an older program made, with no base version, fits any pages" {
   (base_pages, base_version, fits) = each((3, 0, true), (3, 7, true), (3, 8, false), (0, 0, false))
-  _ = create("log", u32(base_pages), u64(base_version))
-  log = open("log") else panic("the test made a log")
+  _ = create(here(), u32(base_pages), u64(base_version))
+  log = open(here()) else panic("the test made a log")
   expect log.continues(7) == fits
 }
