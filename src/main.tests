@@ -300,3 +300,10 @@ test "whenever the folder is replaced, a change is made to just the old store or
     expect operation > 20
   })
 }
+
+test "a file whose lines end with CR alone isn't read as one comment" with scenarios {
+  with_scooters(() => {
+    expect run_command("s load -", input: "# Spring\rsmall\rbrakes\r") == CommandResult {}
+    expect models("count") == "2\n"
+  })
+}
