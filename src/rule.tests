@@ -33,3 +33,24 @@ test is_name {
   "-a"             => false
   "a b"            => false
 }
+
+table Ending | text: Str {
+  lf         | "\n"
+  cr_lf      | "\r\n"
+  cr         | "\r"
+}
+
+data Line { has_rule: Bool, has_comment: Bool, ending: Ending }
+
+test "each rule is found on its own line, whatever the comments and line ends" (lines: List<Line>) {
+  var text = "", expected = List<(Int, Rule)>()
+  for index, line in lines {
+    // A blank line has a space, or else its LF would pair up with a CR before it.
+    text.add(if line.has_rule { "not b" } else { " " })
+    if line.has_comment { text.add("# a") }
+    text.add(line.ending.text)
+    if line.has_rule { expected.push((index + 1, :negation(:option(1)))) }
+  }
+
+  expect parse_lines(text, options) == expected
+}
