@@ -17,7 +17,8 @@
 
 ## Other rules
 - A name has ASCII letters, digits, `_`, `.` and `-`. It can't begin with `-`, or be a word of the rules.
-- A rule may nest up to 500 levels. Several on a command line count as lines in error messages.
+- A line of rules ends with LF, CR LF or CR. Several on a command line count as lines in error messages.
+- Parentheses may nest 499 deep.
 - Only the effect of a rule is stored, and not its text. To take one back, restore an earlier reference.
 - Options can't be removed or renamed, and `save` refuses a name that's taken.
 - If no model fits `--with` and `--without`, `count` prints 0 and `choices` exits with 1. Both refuse

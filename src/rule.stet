@@ -62,7 +62,7 @@ pub fn parse(text: Str, options: Map<Text, OptionId>) -> Rule {
 // each with its line's number.
 pub fn parse_lines(text: Str, options: Map<Text, OptionId>) -> List<(Int, Rule)> {
   var rules = List<(Int, Rule)>()
-  for index, line in text.lines() {
+  for index, line in text.replace("\r\n", "\n").replace("\r", "\n").lines() {
     if line.cut('#').0.is_blank() { continue }
     parsed = parse(line, options) catch e { fail scan.ParseError { ..e, line: index + 1 } }
     rules.push((index + 1, parsed))
