@@ -106,6 +106,7 @@ pub fn open(take pages: Pager) -> Diagram {
 }
 
 pub fn Diagram.commit(edit self) {
+  claim if succeeds { Pager.commit returned _ }
   claim if @pages.reads_back { old @pages.reads_back }
   claim if succeeds and @pages.reads_back and old @is_sound() { @is_sound() }
 

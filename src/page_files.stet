@@ -110,7 +110,10 @@ pub fn PageFiles.write(edit self, number: page.Number, edit bytes: [u8]) {
 }
 
 pub fn PageFiles.commit(edit self) {
-  if edit @log is some(log) { log.commit() }
+  claim if succeeds { RedoLog.commit returned _ }
+
+  edit log = @log else panic("every transaction writes the first page")
+  log.commit()
 }
 
 // The size of the log's committed transactions.

@@ -120,6 +120,8 @@ pub fn Pager.next_free(edit self, number: page.Number) -> page.Number {
 
 // Makes every change since the last commit durable, all at once.
 pub fn Pager.commit(edit self) {
+  claim if succeeds { PageFiles.commit returned _ }
+
   // The stamp is random, since a counter would match in two copies that went different ways.
   @change(header_page).store_le64(stamp_at, Random.bytes(8).load_le64(0))
   for number in @dirty.keys() { @write_out(@frame_of[number] - 1) }

@@ -130,6 +130,8 @@ pub fn open(folder: Path, access: Access, cache: CachePages) -> Store {
 }
 
 pub fn Store.commit(edit self) {
+  claim if succeeds { Diagram.commit returned _ }
+
   blob.save(edit @graph.pages, catalog_page, bytes.encode(@catalog))
   @graph.commit()
 }
@@ -296,6 +298,14 @@ fn Store.reference_named(self, name: Str) -> Reference {
 }
 
 fn Store.subject_of(self, selection: Selection) -> Reference {
+  claim if succeeds {
+    if selection.reference is some(name) {
+      @catalog.references.get(name) == result
+    } else {
+      result.root == @catalog.current and result.option_count == @catalog.options.size
+    }
+  }
+
   if selection.reference is some(name) { @reference_named(name) } else { @current() }
 }
 
