@@ -6,6 +6,16 @@
 - What should a rule do that leaves nothing to build? It's refused, since no later rule could undo it.
 - Does a saved reference take in options that are declared after it? It doesn't, so its count never
   changes. Once it's restored, those options are free.
+- Should a pass let readers in between its swaps? It doesn't, so a script that reads `reorder --trace`
+  and asks the same store a question hangs for good once the pipe fills.
+- Should `load` combine its rules with each other first? It adds them one at a time, and each can walk
+  the whole diagram: a chain of 10,000 took 54 s, where one rule that joins them with `and` takes under
+  a second. But rules that are combined without the earlier ones can be far larger than the result.
+- Should an option that's listed twice in `one_of` or `at_most_one` be refused? It counts twice, so
+  `at_most_one(a, b, a)` forbids `a`.
+- Should a store be able to tell that a whole file was lost? A `pages` that's cut to nothing looks like
+  an `init` that was killed, so there's "no store" and `init` succeeds. If a log is deleted after a kill
+  in its checkpoint, the pages are half old and half new, and only `check` is sure to look for that.
 
 ## What must always hold
 1. Reordering never changes which combinations are allowed, or their exact count.
@@ -35,6 +45,7 @@
   exits with 0 even if the log can't be emptied, and warns of that.
 - A log that a killed run leaves is part of the store, so copy the folder as a whole. If the pages
   beside it are of another version, as when a backup is copied over them, every command exits with 4
-  and changes nothing. Removing the log then gives the backup.
+  and changes nothing. Removing the log then gives the backup. A backup of just the version that the
+  log starts from does fit, and gets the killed run's commits.
 - Damage to the end of a log looks like a torn write, so the commits there are left out, unless the
   pages already show them. That, and damage before a commit that can be read, is reported.

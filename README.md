@@ -30,7 +30,8 @@ are still open, and shrink the diagram by reordering its questions.
 | `check` | Verifies every page, node, hash table and reference count |
 
 It exits with 1 if it refuses a request, 2 for a wrong command line, 3 if a file can't be read or
-written, and 4 if the store is damaged.
+written, and 4 if the store is damaged. If its output can't be written it exits with 101, or with 141
+for a closed pipe.
 
 Rules are made of options, parentheses, `one_of(a, b, …)`, `at_most_one(a, b, …)` and these words, from
 the tightest to the loosest: `not`, `and`, `or`, and then one of `requires`, `excludes` and `iff`.
@@ -39,7 +40,8 @@ the tightest to the loosest: `not`, `and`, `or`, and then one of `requires`, `ex
 ## How it works
 
 - **Pages** (page, redo_log, page_files, pager, blob). STORE/pages has checksummed pages of 4 KiB.
-  A commit syncs the pages that it changed to STORE/log, and a checkpoint copies them over.
+  A commit syncs the pages that it changed to STORE/log, and a checkpoint copies them over. Each
+  commit stamps the first page, which ties a log to the pages that it continues.
 - **Nodes** (node, unique_table, diagram). A node's id is its position in the file. Each option has a
   hash table in pages, through which identical nodes are shared. A node goes with its last reference.
 - **Reordering** (swap, sift). A swap rewrites nodes where they are, so a reference's root keeps its
@@ -65,8 +67,8 @@ Proved of the diagram, for each command that succeeds on a sound store:
   command changes what a reference allows, and only adding rules and `restore` change the current rules.
 - Adding rules leaves just the combinations that were allowed before and follow every one of them, as
   they were parsed.
-- `count` gives the exact number of allowed combinations that fit `--with` and `--without`. That
-  doesn't depend on the order of the options, so reordering can't change it.
+- `count` gives the exact number of allowed combinations that fit `--at`, `--with` and `--without`.
+  That doesn't depend on the order of the options, so reordering can't change it.
 - `choices` finds that an option can be had, or done without, just when some valid model does so.
 - Each hash table acts as a map, through any inserts, removals and resizes.
 
@@ -78,8 +80,10 @@ fails: a hash table refuses a duplicate or a missing entry as damage, which is c
 and it's only tested that a sound store never comes to that.
 
 Proved of the files:
-- A change succeeds only after its commit. A commit to the log succeeds only after a write and then a
-  sync. A checkpoint removes the log only after a sync that follows all of its writes.
+- A change succeeds, and a pass goes on from a swap, only after a commit to the log, with a write and
+  then a sync. That the commit holds all of the change is only tested.
+- A checkpoint removes the log only after a sync that follows all of its writes. The run never uses
+  that log again, even if the removal fails.
 - A pass commits each swap by itself, and after each one its log's commits take no more pages than
   the cache has. It empties the log only after that swap's commit.
 - Opening a store takes its lock before it looks at the log, and a reader never runs recovery.
@@ -92,6 +96,7 @@ Checked on every call, with a proof that it can't succeed otherwise:
 - A rule isn't accepted if it leaves the diagram that forbids everything.
 
 Only tested:
+- A pass tries other arrangements, and finds smaller ones.
 - What the diagram's proofs take on trust: the page cache, the allocation of pages and slots, and saving
   and loading the names and levels. The cache is compared with a plain map.
 - Parsing the command line and the rules, and printing the answers. Whole commands are compared with
@@ -103,8 +108,12 @@ Only tested:
     `reorder` on one whose names and hash tables do.
   - A small pass meets a power cut and a disk error at every write, including those of its
     checkpoints, and loses no swap that it reported.
+  - Commits and checkpoints meet a disk error at every write, and then another, or a power cut, at
+    every later one.
   - A script kills the real program in passes and in each kind of change but `init`. It fails unless
     enough of its kills land while there's a log.
 - `check` finds what's wrong with a store. It's tried on each kind of fault, and on a change to each
   number in every node and hash table entry of one diagram.
 - Commands that run at once act as if they took turns.
+- A log isn't used with pages that it doesn't continue, and a change is made to just one store if the
+  folder is replaced while it runs.
