@@ -307,3 +307,40 @@ test "a file whose lines end with CR alone isn't read as one comment" with scena
     expect models("count") == "2\n"
   })
 }
+
+fn file_bytes(path: Str) -> List<u8> { read_file_bytes(path) else panic("the file was made") }
+
+// The files that a kill would leave in a store's folder.
+data Remains { pages: List<u8>, log: List<u8>? }
+
+// Runs a change on a copy of the store, and returns its files as of this file operation. They're
+// none if it makes fewer.
+fn remains_at(operation: Int, change: Str) -> Remains? {
+  write_file("work/pages", file_bytes("s/pages"))
+  (outcome, remains) = sim.pause_at_file_operation(
+    operation,
+    1m,
+    () => run_command("work {change}"),
+    _ => Remains { pages: file_bytes("work/pages"), log: read_file_bytes("work/log") },
+  )
+
+  expect outcome.exit_code == 0
+  remains
+}
+
+test "a store that loses its log just after its first page changes gives no count" with scenarios {
+  with_saved_scooters(() => {
+    change = each("rule 'eu iff brakes'", "swap small")
+    first_page = copy file_bytes("s/pages")[..page.size]
+    var operation = 1
+    loop {
+      remains = remains_at(operation, change) else panic("every change writes the first page")
+      write_file("lost/pages", remains.pages)
+      if not remains.pages.starts_with(first_page) { break }
+      operation += 1
+    }
+
+    outcome = run_command("lost count")
+    expect (outcome.exit_code, outcome.stdout) == (4, "")
+  })
+}
