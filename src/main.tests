@@ -344,3 +344,43 @@ test "a store that loses its log just after its first page changes gives no coun
     expect (outcome.exit_code, outcome.stdout) == (4, "")
   })
 }
+
+const every_command: List<Text> = [
+  "init a", "declare horn", "rule small", "load rules", "count", "choices", "save fall",
+  "restore spring", "drop spring", "references", "order", "swap eu", "reorder --trace", "check",
+]
+
+test "wherever a change is killed, no command uses half-updated pages that have no log"
+    with scenarios {
+  change = each("rule 'eu iff brakes'", "swap small", "declare bell", "drop spring")
+  with_saved_scooters(() => {
+    before = file_bytes("s/pages")
+    var operation = 1, refusals = 0
+    while remains_at(operation, change) is some(remains) {
+      operation += 1
+      if remains.pages == before or remains.pages == file_bytes("work/pages") { continue }
+
+      folder = "lost{operation}"
+      write_file("{folder}/pages", remains.pages)
+      for command in every_command {
+        outcome = run_command("{folder} {command}")
+        expect (outcome.exit_code, outcome.stdout) == (4, "")
+        expect outcome.stderr.starts_with("models: the store is damaged: ")
+      }
+
+      expect file_bytes("{folder}/pages") == remains.pages
+      expect read_file_bytes("{folder}/log") is none
+
+      write_file("{folder}/log", remains.log else panic("a checkpoint has a log"))
+      expect describe_store(folder) == describe_store("work")
+      expect run_command("{folder} save fall") == CommandResult {}
+
+      // A backup takes the place of the half-updated pages.
+      write_file("{folder}/pages", before)
+      expect describe_store(folder) == describe_store("s")
+      refusals += 1
+    }
+
+    expect refusals >= 2
+  })
+}

@@ -15,8 +15,8 @@ fn Pager.is_filled(edit self, number: page.Number, byte: u8) -> Bool {
 }
 
 // Reads the store, and expects it to be all of one version.
-fn stored_version() -> u8 {
-  var pager = open("store", :reading, 2)
+fn stored_version(folder: Path = "store") -> u8 {
+  var pager = open(folder, :reading, 2)
   version = u8(pager.page_count() / 2)
   for number in 1..pager.page_count() {
     is_current = pager.is_filled(number, version)
@@ -191,12 +191,12 @@ fn advance_and_trim(from: u8) -> u8 {
   saved
 }
 
-type SecondFault = failed_call | power_cut
+type Fault = failed_call | power_cut
 
 // The second fault may meet the run as it cleans up, or the next run as it recovers.
 test "no disk error, and no fault that follows it, loses a commit" {
   set_time_limit(120s)
-  second_fault = each(SecondFault.all)
+  second_fault = each(Fault.all)
   create_version_1()
   start = Fs.files["store/pages"]
   changes_before = Fs.changes_tried
@@ -317,4 +317,100 @@ test "a run that waits for the lock opens the store that's there when its turn c
   )
 
   expect page_count == 3
+}
+
+// Makes a store's next version, or its first, and returns the last that's known to be saved.
+fn save_next_version(from: u8) -> u8 {
+  var saved = from
+  {
+    var pager = open("store", if from == 0 { :creating } else { :writing }, 2)
+    pager.commit_version(from + 1)
+    saved = from + 1
+    pager.close()
+  } catch io.Error(_) {}
+
+  saved
+}
+
+// This is 0 if there's no store.
+fn copied_version() -> u8 {
+  stored_version("copy") catch page_files.OpenError(_) { 0 }
+}
+
+// The store's files as they read now, which is how a kill would leave them.
+data Remains { pages: List<u8>, log: List<u8>? }
+
+fn remains() -> Remains {
+  Remains { pages: Fs.files.get("store/pages") else [], log: Fs.files.get("store/log") }
+}
+
+fn is_copy_refused() -> Bool {
+  _ = open("copy", :reading, 2) catch e { return e is Damaged(_) }
+  false
+}
+
+// Without their log, the pages have to be all of one version, or else be refused as they're opened.
+// With it, they have to have all that was saved.
+fn Remains.try_without_log(self, saved: u8) {
+  io.remove_tree("copy")
+  io.make_folders("copy")
+  io.save("copy/pages", @pages)
+  if is_copy_refused() {
+    for access in Access.all { expect open("copy", access, 2) fails Damaged { .. } }
+    expect io.read("copy/pages") == @pages and io.list_names("copy") == ["pages"]
+  } else {
+    expect copied_version() <= saved + 1
+  }
+
+  if @log is some(log) { io.save("copy/log", log) }
+  expect saved <= copied_version() <= saved + 1
+}
+
+// Runs some work with a fault after this many changes to the disk. Returns what that leaves, both
+// before and after any loss of power.
+fn Fault.strike(self, changes: Int, seed: Int, work: fn()) -> List<Remains> {
+  match self {
+    :failed_call => Fs.failing_changes = [changes]
+    :power_cut => Disk.power_loss_after = changes
+  }
+
+  work()
+  Fs.failing_changes = []
+  killed = remains()
+  if self is :power_cut { Disk.restart(seed) }
+  [killed, remains()]
+}
+
+fn count_changes(work: fn()) -> Int {
+  changes_before = Fs.changes_tried
+  work()
+  Fs.changes_tried - changes_before
+}
+
+fn start_from(version: u8) {
+  io.remove_tree("store")
+  if version == 1 { create_version_1() }
+}
+
+fn try_to_recover() {
+  open("store", :writing, 2).close() catch _ {}
+}
+
+test "whatever stops a change, and then its recovery, pages with no log are whole or refused" {
+  set_time_limit(120s)
+  (from, first_fault, second_fault) = (each(u8(0), 1), each(Fault.all), each(Fault.all))
+  Disk.garbles_torn_writes = true
+  Disk.shows_freed_blocks = true
+  start_from(from)
+  change_count = count_changes(() => { _ = save_next_version(from) })
+  for first in 0..change_count {
+    for second in 0..change_count {
+      start_from(from)
+      var saved = from
+      var found = first_fault.strike(first, second, () => { saved = save_next_version(from) })
+      found += second_fault.strike(second, first, try_to_recover)
+      found.dedup()
+      for files in found { files.try_without_log(saved) }
+    }
+  }
 }
