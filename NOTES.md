@@ -1,6 +1,9 @@
 # Notes
 
 ## Open questions
+- Should stores that an older program left half-updated be looked for? Its checkpoints left no
+  placeholder, so if such a store has lost its log, only reading all of it can tell. That's left to
+  `check`. With its log, it opens and is recovered like any other.
 - Should the diagram reorder without being asked? SPEC.md says that it "shrinks itself". Here it
   finds its own order, but only when `reorder` is run, since a pass can take far longer than a rule.
 - What should a rule do that leaves nothing to build? It's refused, since no later rule could undo it.
@@ -14,16 +17,17 @@
 - Should an option that's listed twice in `one_of` or `at_most_one` be refused? It counts twice, so
   `at_most_one(a, b, a)` forbids `a`.
 - Should a store be able to tell that a whole file was lost? A `pages` that's cut to nothing looks like
-  an `init` that was killed, so there's "no store" and `init` succeeds. If a log is deleted after a kill
-  in its checkpoint, the pages are half old and half new, and only `check` is sure to look for that.
+  an `init` that was killed, so there's "no store" and `init` succeeds.
 
 ## What must always hold
 1. Reordering never changes which combinations are allowed, or their exact count.
 2. A saved reference gives the same answers until it's dropped, whatever else is done.
 3. A completed reordering pass keeps the smallest arrangement that it tried.
 4. After any kill, no two nodes are duplicates and every reference count is right.
-5. A change, or one swap of a pass, happens wholly or not at all. One that was reported is never lost.
+5. A change, or one swap of a pass, happens wholly or not at all. After any kill, a store whose folder
+   was left alone opens, is sound, and has every change that was reported.
 6. Counts are exact, and a choice is listed as open only if a valid model has it each way.
+7. Without its log, a half-updated store never gives an answer or takes a change.
 
 ## Other rules
 - A name has ASCII letters, digits, `_`, `.` and `-`. It can't begin with `-`, or be a word of the rules.
@@ -47,5 +51,6 @@
   beside it are of another version, as when a backup is copied over them, every command exits with 4
   and changes nothing. Removing the log then gives the backup. A backup of just the version that the
   log starts from does fit, and gets the killed run's commits.
+- `init` exits with 4 if the first page is damaged and there's no log to mend it, as other commands do.
 - Damage to the end of a log looks like a torn write, so the commits there are left out, unless the
   pages already show them. That, and damage before a commit that can be read, is reported.

@@ -37,11 +37,22 @@ Rules are made of options, parentheses, `one_of(a, b, …)`, `at_most_one(a, b, 
 the tightest to the loosest: `not`, `and`, `or`, and then one of `requires`, `excludes` and `iff`.
 `#` begins a comment.
 
+## Don't delete the log
+
+A run that's killed, or meets a power cut or a disk error, may leave STORE/log. It's part of the store,
+and the next change empties it. **A deleted log can take its commits with it,** even those that were
+reported.
+- If it was lost while it was being copied to STORE/pages, every command exits with 4 and changes
+  nothing. Put that log back, and the store works again with all of its changes. Or else copy a backup
+  over `pages`.
+- If it was lost before or after that, commands answer for the whole version that `pages` holds.
+
 ## How it works
 
 - **Pages** (page, redo_log, page_files, pager, blob). STORE/pages has checksummed pages of 4 KiB.
   A commit syncs the pages that it changed to STORE/log, and a checkpoint copies them over. Each
-  commit stamps the first page, which ties a log to the pages that it continues.
+  commit stamps the first page, which ties a log to the pages that it continues. A checkpoint puts
+  a placeholder there until it has copied the others, so that page alone says whether the log is needed.
 - **Nodes** (node, unique_table, diagram). A node's id is its position in the file. Each option has a
   hash table in pages, through which identical nodes are shared. A node goes with its last reference.
 - **Reordering** (swap, sift). A swap rewrites nodes where they are, so a reference's root keeps its
@@ -84,6 +95,9 @@ Proved of the files:
   then a sync. That the commit holds all of the change is only tested.
 - A checkpoint removes the log only after a sync that follows all of its writes. The run never uses
   that log again, even if the removal fails.
+- A checkpoint changes no later page until it has written a placeholder over the first and synced it,
+  unless it empties the whole file. It writes the first page only when all its other writes are synced.
+  That a store with a placeholder and no log is refused is only tested.
 - A pass commits each swap by itself, and after each one its log's commits take no more pages than
   the cache has. It empties the log only after that swap's commit.
 - Opening a store takes its lock before it looks at the log, and a reader never runs recovery.
@@ -112,6 +126,9 @@ Only tested:
     every later one.
   - A script kills the real program in passes and in each kind of change but `init`. It fails unless
     enough of its kills land while there's a log.
+- Pages that have lost their log are all of one version, or else are refused, and work again with it.
+  That's tried after a disk error or a power cut at every write of a change and then of its recovery,
+  with every command after a simulated kill at each file operation, and on the real program.
 - `check` finds what's wrong with a store. It's tried on each kind of fault, and on a change to each
   number in every node and hash table entry of one diagram.
 - Commands that run at once act as if they took turns.

@@ -31,6 +31,10 @@ pub fn open(path: Path, access: Access) -> PageFiles {
   var files = lock(path, access) catch io.Error { reason: :missing, .. } { fail OpenError.no_store }
 
   files.log = redo_log.open(files.folder)
+  if files.lack_their_log() {
+    fail Damaged { what: "page 0 is unfinished or unreadable. If a log was removed, put it back" }
+  }
+
   if not files.belong_together() {
     fail Damaged { what: "its log doesn't fit its pages. If those are a backup, remove the log" }
   }
@@ -69,15 +73,21 @@ fn is_same(named: io.Stat?, opened: io.Stat?) -> Bool {
   named is some(one) and opened is some(other) and one.is_same_file(other)
 }
 
+// A checkpoint takes the first page away until it has copied all the others, so that page alone
+// says whether `pages` is whole.
+fn PageFiles.lack_their_log(self) -> Bool {
+  @logged_pages() == 0 and @pages.size() > 0 and @stored_version() is none
+}
+
 // They don't if `pages` was replaced, or if the log has lost a commit that was being copied there.
 fn PageFiles.belong_together(self) -> Bool {
   log = @log else return true
   if @pages.size() < Int(log.base_pages) * page.size { return false }
-  version = @stored_version() else return true
-  log.continues(version)
+  first_page = @pages.read_exact(0, page.size) else return true
+  log.fits(first_page)
 }
 
-// The version in `pages`. It's none if the first page is missing, or a checkpoint tore it.
+// The version in `pages`. It's none if the first page is missing, torn or a placeholder.
 fn PageFiles.stored_version(self) -> page.Version? {
   bytes = try @pages.read_exact(0, page.size)
   if page.sealed_number(bytes) != page.first { return none }
@@ -85,7 +95,18 @@ fn PageFiles.stored_version(self) -> page.Version? {
 }
 
 fn PageFiles.recover(edit self) {
-  if @log is some(log) and @logged_pages() > 0 { log.save_again(@folder) }
+  if @logged_pages() > 0 and edit @log is some(log) {
+    log.save_again(@folder)
+
+    // A checkpoint puts the first page back from the log, and an older program's may not have it.
+    if not log.committed_pages().has(page.first) {
+      var bytes = page.blank()
+      @read(page.first, edit bytes)
+      @write(page.first, edit bytes)
+      @commit()
+    }
+  }
+
   @checkpoint()
 }
 
@@ -125,30 +146,64 @@ pub fn PageFiles.logged_pages(self) -> Int {
 // transaction. If it's cut short, the log is still there to do it again.
 pub fn PageFiles.checkpoint(edit self) {
   // The log goes only once everything that was copied from it is synced.
-  claim before io.Folder.remove(_, _, _) {
-    io.File.sync returned _ and io.File.write_at never failed
-  }
+  claim before io.Folder.remove(_, _, _) { io.File.write_at never failed and all_is_synced() }
 
-  claim before io.File.write_at(_, _, _) { not io.File.sync called }
+  // No other page changes unless a placeholder is safely in the first one's place, and the first
+  // page comes back only once the others are synced.
+  claim before io.File.resize(_, size) { size == 0 or has_placeholder() }
+  claim before io.File.write_at(_, at, _) {
+    if at == 0 { all_is_synced() } else { has_placeholder() }
+  }
 
   // Another checkpoint would cut pages off, so none may use a log that might be gone from the disk.
   claim if io.Folder.remove called { @log is none }
 
   edit log = @log else return
   log.roll_back()
-
-  // A block that was added to the file before a failed sync is never saved, even if it's written
-  // again, so any that an earlier try added have to be cut off.
-  @pages.resize(Int(log.base_pages) * page.size)
-  var bytes = page.blank()
-  for number in log.committed_pages() {
-    if not log.read(number, edit bytes) { panic("the log has each page that it lists") }
-    @pages.write_at(Int(number) * page.size, bytes)
-  }
-
-  @pages.sync()
+  if log.end > 1 { copy_log(log, @pages) }
 
   // A removal that fails may still have happened.
   @log = none
   @folder.remove(redo_log.name)
+}
+
+spec fn all_is_synced() -> Bool {
+  after io.File.write_at(_, _, _) returned _ { io.File.sync returned _ }
+}
+
+// The first page has been written and synced, and with nothing but a placeholder.
+spec fn has_placeholder() -> Bool {
+  io.File.write_at(at: 0) returned _
+    and (after io.File.write_at(_, at, _) returned _ { at != 0 or io.File.sync returned _ })
+    and every io.File.write_at(_, at, bytes) returned _ {
+      at != 0 or any RedoLog.placeholder(_) returned made { bytes == made }
+    }
+}
+
+// Wherever this stops, the pages are all of one version, or else have no first page.
+fn copy_log(log: RedoLog, pages: io.File) {
+  // A block that was added to the file before a failed sync is never saved, even if it's written
+  // again, so any that an earlier try added have to be cut off. In a new store that's all of them.
+  if log.base_pages == 0 { pages.resize(0) }
+  pages.write_at(0, log.placeholder())
+  pages.sync()
+
+  if log.base_pages > 0 { pages.resize(Int(log.base_pages) * page.size) }
+  for number in log.committed_pages() {
+    if number != page.first { copy_page(log, pages, number) }
+  }
+
+  pages.sync()
+
+  copy_page(log, pages, page.first)
+  pages.sync()
+}
+
+fn copy_page(log: RedoLog, pages: io.File, number: page.Number) {
+  var bytes = page.blank()
+  if not log.read(number, edit bytes) {
+    panic("the log has the first page, and each that it lists")
+  }
+
+  pages.write_at(Int(number) * page.size, bytes)
 }

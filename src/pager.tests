@@ -1,5 +1,6 @@
 import system { FakeDisk }
 import tasks
+import ./redo_log
 
 with Fs, Disk, FileInfo, FileControl = FakeDisk.new()
 
@@ -240,12 +241,21 @@ fn pages_after_commit(version: u8) -> List<u8> {
   io.read("store/pages")
 }
 
+// These pages as a checkpoint of this log leaves them, before it has copied any.
+fn with_placeholder(pages: [u8], log: [u8]) -> List<u8> {
+  io.save("log", log)
+  opened = redo_log.open(io.Folder.open_to_read(".")) else panic("the log was just saved")
+  concat([opened.placeholder(), pages[page.size..]])
+}
+
 test "a log is used just with pages that it starts from or leads through, wherever it's cut" {
   create_version_1()
   first = io.read("store/pages")
   rival = pages_after_commit(9)
   io.save("store/pages", first)
-  second = pages_after_commit(2)
+  _ = outgrow_the_cache()
+  earlier_log = io.read("store/log")
+  second = recovered_pages(first, earlier_log)
 
   // The log leads from version 2 to version 4. These are its sizes at each of them.
   var pager = open("store", :writing, 2), log_sizes: List<Int> = [page.size]
@@ -265,7 +275,10 @@ test "a log is used just with pages that it starts from or leads through, wherev
     (second, 2),
     (third, 3),
     (fourth, 4),
-    (concat([fourth[..2 * page.size], second[2 * page.size..]]), 4),  // a checkpoint, cut short
+    (concat([fourth[..2 * page.size], second[2 * page.size..]]), 4),  // an older checkpoint's mix
+    (with_placeholder(second, log[..log_sizes[1]]), 3),
+    (with_placeholder(third, log), 4),
+    (with_placeholder(concat([first, second[first.size..]]), earlier_log), none),
     (first, none),
     (fifth, none),
     (rival, none),
@@ -413,4 +426,41 @@ test "whatever stops a change, and then its recovery, pages with no log are whol
       for files in found { files.try_without_log(saved) }
     }
   }
+}
+
+test "an older program's log, which lacks the first page, is recovered as safely" {
+  fault = each(Fault.all)
+  Disk.garbles_torn_writes = true
+  create_version_1()
+  after = io.read("store/pages")
+  var before = copy after
+  var log = redo_log.create(io.Folder.open_to_edit("store"), 3)
+  for number in [u32(1), 2] {
+    edit bytes = before[Int(number) * page.size..][..page.size]
+    log.write(number, bytes)
+    bytes.fill(0)
+    page.seal(edit bytes, number)
+  }
+
+  log.commit()
+  old_log = io.read("store/log")
+  for change in 0..count_changes(() => { _ = recovered_pages(before, old_log) }) {
+    io.save("store/pages", before)
+    io.save("store/log", old_log)
+    for files in fault.strike(change, change, try_to_recover) {
+      expect recovered_pages(files.pages, files.log else old_log) == after
+      if files.pages != before and files.pages != after {
+        io.save("store/pages", files.pages)
+        expect open("store", :reading, 2) fails Damaged { .. }
+      }
+    }
+  }
+}
+
+test "opening a store that has no log reads only its first page" {
+  create_version_1()
+  earlier_reads = Disk.read_at.calls.size
+  _ = open("store", each(Access.reading, :writing), 2)
+  reads = Disk.read_at.calls[earlier_reads..]
+  expect not reads.is_empty() and reads.all(call => call.args.at == 0)
 }

@@ -8,12 +8,15 @@ import ./page { Damaged }
 // The log's name in its store's folder.
 pub const name = "log"
 
-// The header and the commit records are sealed like pages, with numbers that no page has.
+// A placeholder, the header and the commit records are sealed like pages, with numbers that no page
+// has.
+const placeholder_number: page.Number = 0xffff_fffd
 const header_number: page.Number = 0xffff_fffe
 const commit_number: page.Number = 0xffff_ffff
 
-// Offsets in both kinds of record, in the header, and in a commit record.
+// Offsets in every kind of record, in a placeholder, in the header, and in a commit record.
 const salt_at = 0
+const end_at = 8
 const base_pages_at = 8
 const base_version_at = 16
 const first_slot_at = 8
@@ -90,9 +93,29 @@ fn RedoLog.replay(edit self, slot: Int, bytes: [u8]) {
   }
 }
 
+// What stands in for the store's first page while this log is being copied to the others.
+pub fn RedoLog.placeholder(self) -> List<u8> {
+  var record = page.blank()
+  record.store_le64(salt_at, @salt)
+  record.store_le64(end_at, u64(@end))
+  page.seal(edit record, placeholder_number)
+  record
+}
+
+// Whether the log makes a whole store of the pages that begin with this one.
+pub fn RedoLog.fits(self, first_page: [u8]) -> Bool {
+  // A checkpoint may have torn it.
+  number = page.sealed_number(first_page) else return true
+  if number == placeholder_number {
+    return first_page.load_le64(salt_at) == @salt and first_page.load_le64(end_at) <= u64(@end)
+  }
+
+  number != page.first or @continues(page.checksum(first_page))
+}
+
 // Whether the log starts from this version of the store, or leads through it. An older program's
 // log doesn't say where it starts, so it's taken on trust.
-pub fn RedoLog.continues(self, version: page.Version) -> Bool {
+fn RedoLog.continues(self, version: page.Version) -> Bool {
   version == @base_version or @versions.has(version) or (@base_pages > 0 and @base_version == 0)
 }
 
@@ -140,8 +163,9 @@ pub fn RedoLog.committed_pages(self) -> List<page.Number> { @committed.keys().so
 
 // Saves the committed part as a new file. Syncing an earlier run's log wouldn't make it durable:
 // if that run's own sync failed, its bytes still read back, but no later sync saves them.
-pub fn RedoLog.save_again(self, folder: io.Folder) {
+pub fn RedoLog.save_again(edit self, folder: io.Folder) {
   folder.save_with(name, add => @file.read_with(max_bytes: @end * page.size, add))
+  @file = folder.open_to_write(name, create: false)
 }
 
 fn RedoLog.next_slot(self) -> Int { @end + @pending.size }
