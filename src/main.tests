@@ -384,3 +384,30 @@ test "wherever a change is killed, no command uses half-updated pages that have 
     expect refusals >= 2
   })
 }
+
+test "an option that's listed twice is refused, and stays on sale" with scenarios {
+  colors = "seat requires red\n# paint\nat_most_one(blue, green, (blue))\n"
+  scenarios.run(main, autostart: false, files: [("colors.rules", colors)], () => {
+    expect models("init red blue green seat") == ""
+    before = file_bytes("s/pages")
+    expect run_command("s rule 'one_of(red, blue, green, red)'")
+      == refusal("line 1, column 26: red is listed twice")
+    expect run_command("s load colors.rules") == refusal("line 3, column 26: blue is listed twice")
+    expect run_command("s rule 'not blue' 'seat requires one_of(green, red, not not green)'")
+      == refusal("line 2, column 34: green is listed twice")
+    expect models("count") == "16\n" and file_bytes("s/pages") == before
+
+    // Longer items, and other lists, may mention it again.
+    accepted = [
+      "one_of(red, blue, green)",
+      "at_most_one(red, seat)",
+      "at_most_one(blue, blue and seat)",
+      "one_of(seat, not seat)",
+      "at_most_one(red, one_of(red, blue, seat) and green)",
+    ]
+
+    expect models("rule '{accepted.join("' '")}'") == ""
+    expect models("count") == "4\n"
+    expect models("choices --with seat") == "red no\nblue no\ngreen yes\nseat yes\n"
+  })
+}
