@@ -54,3 +54,54 @@ test "each rule is found on its own line, whatever the comments and line ends" (
 
   expect parse_lines(text, options) == expected
 }
+
+type Name = a | b | notch
+
+// The ways to write an item around an option's name.
+table Wording   | before: Str      | after: Str | is_the_option: Bool {
+  plain         | ""               | ""         | true
+  parenthesized | "(( "            | "))"       | true
+  not_not       | "not not "       | ""         | true
+  nots_outside  | "not not ("      | ")"        | true
+  nots_apart    | "not (not "      | ")"        | true
+  negated       | "not "           | ""         | false
+  three_nots    | "not (not (not " | "))"       | false
+  conjunction   | "a and "         | ""         | false
+  relation      | "("              | ") iff b"  | false
+}
+
+type Item = worded(Name, Wording) | list(Listing)
+data Listing { is_one_of: Bool, first: Box<Item>, rest: List<Item> }
+
+// Adds a list to the text, and to `problems` what's to be said of each option that it repeats.
+fn Listing.write(self, edit text: Text, edit problems: List<Text>) {
+  var seen = List<Name>()
+  text.add(if @is_one_of { "one_of(" } else { "at_most_one( " })
+  for index, item in [@first.value] + @rest {
+    if index > 0 { text.add(", ") }
+    match item {
+      :list(inner) => inner.write(edit text, edit problems)
+      :worded(name, wording) => {
+        if wording.is_the_option {
+          if seen.has(name) {
+            problems.push("1:{text.size + 1} {name.name} is listed twice")
+          }
+
+          seen.push(name)
+        }
+
+        text.add("{wording.before}{name.name}{wording.after}")
+      }
+    }
+  }
+
+  text.add(")")
+}
+
+test "a rule is refused just if a list repeats an option, and the first repeat is pointed to" (
+  listing: Listing,
+) {
+  var text: Text = each("", "a requires not "), problems = List<Text>()
+  listing.write(edit text, edit problems)
+  expect problem(text) == (problems.first() else "parsed")
+}

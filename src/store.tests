@@ -195,3 +195,14 @@ test "a change stays with its own store when a backup takes the folder's place" 
     expect found.count(Selection {}) == Nat.from_u64(u64(count))
   }
 }
+
+test "a list of options leaves each of them on sale, whether it's accepted or refused" (
+  listed: List<Letter>,
+) {
+  var engine = open("store", :creating, 8)
+  engine.declare(Letter.all.map(letter => Text(letter.name)))
+  items = listed.map(letter => letter.name).join(", ")
+  engine.add_rules("{each("one_of", "at_most_one")}({items})") catch _ {}
+  choices = engine.choices(Selection {}) else panic("no rule may leave nothing to build")
+  expect choices.all(((_, choice)) => choice.can_have)
+}
