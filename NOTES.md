@@ -14,8 +14,6 @@
 - Should `load` combine its rules with each other first? It adds them one at a time, and each can walk
   the whole diagram: a chain of 10,000 took 54 s, where one rule that joins them with `and` takes under
   a second. But rules that are combined without the earlier ones can be far larger than the result.
-- Should an option that's listed twice in `one_of` or `at_most_one` be refused? It counts twice, so
-  `at_most_one(a, b, a)` forbids `a`.
 - Should a store be able to tell that a whole file was lost? A `pages` that's cut to nothing looks like
   an `init` that was killed, so there's "no store" and `init` succeeds.
 
@@ -28,10 +26,13 @@
    was left alone opens, is sound, and has every change that was reported.
 6. Counts are exact, and a choice is listed as open only if a valid model has it each way.
 7. Without its log, a half-updated store never gives an answer or takes a change.
+8. A refused rule or file leaves the allowed combinations as they were.
 
 ## Other rules
 - A name has ASCII letters, digits, `_`, `.` and `-`. It can't begin with `-`, or be a word of the rules.
 - A line of rules ends with LF, CR LF or CR. Several on a command line count as lines in error messages.
+- In a list, `not (not a)` is the option `a` too. A longer item that's repeated, such as `not a` or
+  `a and a`, is accepted and counts each time.
 - Parentheses may nest 499 deep.
 - Only the effect of a rule is stored, and not its text. To take one back, restore an earlier reference.
 - Options can't be removed or renamed, and `save` refuses a name that's taken.

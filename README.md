@@ -35,7 +35,8 @@ for a closed pipe.
 
 Rules are made of options, parentheses, `one_of(a, b, …)`, `at_most_one(a, b, …)` and these words, from
 the tightest to the loosest: `not`, `and`, `or`, and then one of `requires`, `excludes` and `iff`.
-`#` begins a comment.
+`#` begins a comment. A `one_of` or `at_most_one` is refused if the same option is an item of it twice,
+even in parentheses or after `not not`. A longer item, such as `a and b` or `not a`, may mention any option.
 
 ## Don't delete the log
 
@@ -115,6 +116,7 @@ Only tested:
   and loading the names and levels. The cache is compared with a plain map.
 - Parsing the command line and the rules, and printing the answers. Whole commands are compared with
   truth tables of 6 and of 20 options.
+- A list that repeats an option is refused, and a refused rule or file changes nothing.
 - Declaring more options leaves a reference's count and choices as they were.
 - After a kill, a power cut or a disk error, each change is whole or absent, and the store is sound.
   - Each kind of change meets simulated faults on a small store. `declare`, `rule`, `save`, `drop` and

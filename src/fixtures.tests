@@ -54,8 +54,16 @@ pub fn Formula.text(self) -> Text {
   }
 }
 
+// A list can't have an option twice, so a repeat is written as a longer item that means the same.
 fn list_text(first: Formula, rest: [Letter]) -> Text {
-  first.text() + rest.map(letter => ", {letter.name}").join("")
+  var text = first.text()
+  var listed: Set<Text> = Set.of([text.replace("not not ", "")])
+  for letter in rest {
+    name = letter.name
+    text.add(if listed.add(name) { ", {name}" } else { ", {name} and {name}" })
+  }
+
+  text
 }
 
 fn spelled_out(combination: Int) -> Text {

@@ -119,10 +119,36 @@ fn parse_term(edit input: Scanner, options: Map<Text, OptionId>) -> Rule {
   :option(options.get(word) else fail input.error_at(start, "no option is named {word}"))
 }
 
+// An option that was listed twice would count twice, and so could never be chosen.
 fn parse_list(edit input: Scanner, options: Map<Text, OptionId>) -> List<Rule> {
   input.expect_token("(")
-  var parts: List<Rule> = [parse_relation(edit input, options)]
-  while input.eat_token(",") { parts.push(parse_relation(edit input, options)) }
+  var parts = List<Rule>(), listed = Set<OptionId>()
+  loop {
+    _ = input.skip_to_token()
+    start = input.offset()
+    part = parse_relation(edit input, options)
+    if part.plain_option() is some(option) and not listed.add(option) {
+      fail input.error_at(start, "{name_of(option, options)} is listed twice")
+    }
+
+    parts.push(part)
+    if not input.eat_token(",") { break }
+  }
+
   input.expect_token(")")
   parts
+}
+
+// The option, if the rule has nothing else but pairs of `not`.
+fn Rule.plain_option(self) -> OptionId? {
+  match self {
+    :option(option) => option
+    :negation(:negation(inner)) => inner.plain_option()
+    else => none
+  }
+}
+
+fn name_of(option: OptionId, options: Map<Text, OptionId>) -> Text {
+  options.keys().first_where(name => options[name] == option)
+    else panic("it was parsed from a name")
 }
