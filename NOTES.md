@@ -6,16 +6,7 @@
   `check`. With its log, it opens and is recovered like any other.
 - Should the diagram reorder without being asked? SPEC.md says that it "shrinks itself". Here it
   finds its own order, but only when `reorder` is run, since a pass can take far longer than a rule.
-- What should a rule do that leaves nothing to build? It's refused, since no later rule could undo it.
-- Does a saved reference take in options that are declared after it? It doesn't, so its count never
-  changes. Once it's restored, those options are free.
-- Should a pass let readers in between its swaps? It doesn't, so a script that reads `reorder --trace`
-  and asks the same store a question hangs for good once the pipe fills.
-- Should `load` combine its rules with each other first? It adds them one at a time, and each can walk
-  the whole diagram: a chain of 10,000 took 54 s, where one rule that joins them with `and` takes under
-  a second. But rules that are combined without the earlier ones can be far larger than the result.
-- Should a store be able to tell that a whole file was lost? A `pages` that's cut to nothing looks like
-  an `init` that was killed, so there's "no store" and `init` succeeds.
+  This is to have its own ticket.
 
 ## What must always hold
 1. Reordering never changes which combinations are allowed, or their exact count.
@@ -34,8 +25,13 @@
 - In a list, `not (not a)` is the option `a` too. A longer item that's repeated, such as `not a` or
   `a and a`, is accepted and counts each time.
 - Parentheses may nest 499 deep.
+- A rule that leaves no model is refused, since no later rule could undo it.
+- `load` adds its rules one at a time, and each can walk the whole diagram. So a long chain of rules is
+  far quicker as one rule that joins them with `and`.
 - Only the effect of a rule is stored, and not its text. To take one back, restore an earlier reference.
 - Options can't be removed or renamed, and `save` refuses a name that's taken.
+- A reference ignores options that are declared after it, so its count never changes. Once it's
+  restored, those options are free.
 - If no model fits `--with` and `--without`, `count` prints 0 and `choices` exits with 1. Both refuse
   an option that's given both ways.
 - An arrangement's size is its number of nodes, for the current rules and all references together.
@@ -43,7 +39,7 @@
 - An interrupted pass stays at its last swap, which may be larger than where it began. The next pass
   starts from there.
 - Freed pages and node slots are used again, but the file never gets shorter. It can't pass 64 GiB.
-- Readers share a store. A change waits to have it alone, and a pass holds it from start to end.
+- Readers share a store. A change waits to have it alone, and a pass keeps readers out from start to end.
 - A command works on the store that's in STORE when its turn comes, and stays with it if the folder is
   then moved. STORE may be a link, but its two files can't be.
 - A change that exits with 3 may still have been made, wholly. One whose commit is safe in the log
@@ -52,6 +48,7 @@
   beside it are of another version, as when a backup is copied over them, every command exits with 4
   and changes nothing. Removing the log then gives the backup. A backup of just the version that the
   log starts from does fit, and gets the killed run's commits.
+- An empty `pages` with no log is "no store", as a killed `init` leaves it, so `init` succeeds there.
 - `init` exits with 4 if the first page is damaged and there's no log to mend it, as other commands do.
 - Damage to the end of a log looks like a torn write, so the commits there are left out, unless the
   pages already show them. That, and damage before a commit that can be read, is reported.

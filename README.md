@@ -33,6 +33,9 @@ It exits with 1 if it refuses a request, 2 for a wrong command line, 3 if a file
 written, and 4 if the store is damaged. If its output can't be written it exits with 101, or with 141
 for a closed pipe.
 
+A pass keeps readers out until it ends. So **a script mustn't ask the store a question while it reads
+`reorder --trace`:** the question waits for the pass, and the pass waits for good once the pipe fills.
+
 Rules are made of options, parentheses, `one_of(a, b, …)`, `at_most_one(a, b, …)` and these words, from
 the tightest to the loosest: `not`, `and`, `or`, and then one of `requires`, `excludes` and `iff`.
 `#` begins a comment. A `one_of` or `at_most_one` is refused if the same option is an item of it twice,
