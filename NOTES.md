@@ -13,8 +13,8 @@
 2. A saved reference gives the same answers until it's dropped, whatever else is done.
 3. A completed reordering pass keeps the smallest arrangement that it tried.
 4. After any kill, no two nodes are duplicates and every reference count is right.
-5. A change, or one swap of a pass, happens wholly or not at all. After any kill, a store whose folder
-   was left alone opens, is sound, and has every change that was reported.
+5. A change, or one swap of a pass, happens wholly or not at all. After any kill, power cut or disk error,
+   a store whose folder was left alone opens, is sound, and has every change that was reported.
 6. Counts are exact, and a choice is listed as open only if a valid model has it each way.
 7. Without its log, a half-updated store never gives an answer or takes a change.
 8. A refused rule or file leaves the allowed combinations as they were.

@@ -51,6 +51,9 @@ reported.
   over `pages`.
 - If it was lost before or after that, commands answer for the whole version that `pages` holds.
 
+A store that was half-updated by an older program, from before there were placeholders (see below), isn't
+refused without its log. Only `check` looks for that.
+
 ## How it works
 
 - **Pages** (page, redo_log, page_files, pager, blob). STORE/pages has checksummed pages of 4 KiB.
@@ -100,7 +103,7 @@ Proved of the files:
 - A checkpoint removes the log only after a sync that follows all of its writes. The run never uses
   that log again, even if the removal fails.
 - A checkpoint changes no later page until it has written a placeholder over the first and synced it,
-  unless it empties the whole file. It writes the first page only when all its other writes are synced.
+  unless it empties the whole file. It writes the first page only when all its earlier writes are synced.
   That a store with a placeholder and no log is refused is only tested.
 - A pass commits each swap by itself, and after each one its log's commits take no more pages than
   the cache has. It empties the log only after that swap's commit.
