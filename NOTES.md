@@ -1,23 +1,24 @@
 # Notes
 
 ## Open questions
-- Should stores that an older program left half-updated be looked for? Its checkpoints left no
-  placeholder, so if such a store has lost its log, only reading all of it can tell. That's left to
-  `check`. With its log, it opens and is recovered like any other.
-- Should the diagram reorder without being asked? SPEC.md says that it "shrinks itself". Here it
-  finds its own order, but only when `reorder` is run, since a pass can take far longer than a rule.
-  This is to have its own ticket.
+None.
 
 ## What must always hold
 1. Reordering never changes which combinations are allowed, or their exact count.
 2. A saved reference gives the same answers until it's dropped, whatever else is done.
 3. A completed reordering pass keeps the smallest arrangement that it tried.
 4. After any kill, no two nodes are duplicates and every reference count is right.
-5. A change, or one swap of a pass, happens wholly or not at all. After any kill, power cut or disk error,
+5. A change, or one swap of `reorder`, happens wholly or not at all. After any kill, power cut or disk error,
    a store whose folder was left alone opens, is sound, and has every change that was reported.
 6. Counts are exact, and a choice is listed as open only if a valid model has it each way.
-7. Without its log, a half-updated store never gives an answer or takes a change.
+7. Without its log, a store that this program half-updated never gives an answer or takes a change.
 8. A refused rule or file leaves the allowed combinations as they were.
+9. Whatever `auto` is set to, the same rules are accepted, and every count and choice is the same, also
+   for references.
+10. After a refusal, a kill or a disk error, a command's rules, order and mark are all as before it, or
+    all as it would have left them. Only `reorder` may stop between the two, with the mark as it was.
+11. Unless `auto` is off, adding rules never leaves more nodes than the "next pass above" that `auto`
+    then prints.
 
 ## Other rules
 - A name has ASCII letters, digits, `_`, `.` and `-`. It can't begin with `-`, or be a word of the rules.
@@ -36,8 +37,16 @@
   an option that's given both ways.
 - An arrangement's size is its number of nodes, for the current rules and all references together.
 - In a pass, an option turns back once the diagram has more than doubled. A tie keeps the earlier order.
-- An interrupted pass stays at its last swap, which may be larger than where it began. The next pass
+- An interrupted `reorder` stays at its last swap, which may be larger than where it began. The next pass
   starts from there.
+- After each rule that `rule` or `load` adds, the diagram gets one pass if it has more nodes than the
+  limit, and more than twice the mark. It makes the swaps that `reorder` would, in the command's one commit.
+- The limit is a tenth of the square of the number of options, rounded down, or 2,000 if that's more.
+  `auto N` fixes it at 1 to 1000000000, `auto on` goes back, and `auto off` stops these passes.
+- A completed pass sets the mark to the size that it leaves. A rule or other change that leaves the
+  diagram smaller than the mark lowers it to that size, but `auto` keeps it.
+- The store keeps the setting and the mark. In a new store, or an older program's, they're `on` and 0.
+- With `--trace`, `rule` and `load` print a line for each pass, once it's committed and the store is free.
 - Freed pages and node slots are used again, but the file never gets shorter. It can't pass 64 GiB.
 - Readers share a store. A change waits to have it alone, and a pass keeps readers out from start to end.
 - A command works on the store that's in STORE when its turn comes, and stays with it if the folder is
@@ -49,6 +58,8 @@
   and changes nothing. Removing the log then gives the backup. A backup of just the version that the
   log starts from does fit, and gets the killed run's commits.
 - An empty `pages` with no log is "no store", as a killed `init` leaves it, so `init` succeeds there.
+- A store that an older program left half-updated, and that has lost its log, is left to `check`. Nothing
+  marks it, so other commands may answer from it. With its log, it's recovered like any other.
 - `init` exits with 4 if the first page is damaged and there's no log to mend it, as other commands do.
 - Damage to the end of a log looks like a torn write, so the commits there are left out, unless the
   pages already show them. That, and damage before a commit that can be read, is reported.
