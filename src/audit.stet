@@ -119,7 +119,8 @@ fn verify_table_sizes(edit graph: Diagram, node_count: Int) {
     if entries != unique.size { fail Damaged { what: "a hash table's size is wrong" } }
   }
 
-  if graph.node_count() != node_count {
+  listed = graph.shape.tables.sum(unique => unique.size)
+  if listed != node_count or graph.node_count() != node_count {
     fail Damaged { what: "a hash table has an entry with no node" }
   }
 }

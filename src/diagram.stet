@@ -28,6 +28,8 @@ pub type Diagram {
   pub readonly shape: Shape,
   // The level of each option.
   pub readonly levels: List<Size>,
+  // The number of nodes. Adding up the tables would take longer than a small rule or swap does.
+  size: Size = 0,
   // A proof can't see what an earlier run left in the files. But nothing that runs depends on this,
   // and each claim is proved for every value of it, so also for the one that describes them.
   pub readonly model: ProofOnly<Model> = proof_only(Model {}),
@@ -52,6 +54,7 @@ pub spec fn Diagram.is_intact(self) -> Bool { @is_well_formed() and @model.is_co
 pub spec fn Diagram.is_well_formed(self) -> Bool {
   is_inverse(@shape.order, @levels)
     and @shape.tables.size == @levels.size
+    and @size == @model.nodes.size()
     and (every unique in @shape.tables { unique.is_valid() })
     and @model.is_well_formed(@levels, @shape.tables)
 }
@@ -102,7 +105,8 @@ pub fn open(take pages: Pager) -> Diagram {
 
   var levels = List<Size>.filled(shape.order.size, 0)
   for level, option in shape.order { levels[option] = level }
-  Diagram { pages, shape, levels }
+  size = shape.tables.sum(unique => unique.size)
+  Diagram { pages, shape, levels, size }
 }
 
 pub fn Diagram.commit(edit self) {
@@ -128,7 +132,7 @@ pub fn Diagram.close(take self) { @pages.close() }
 
 pub fn Diagram.option_count(self) -> Size { @shape.order.size }
 
-pub fn Diagram.node_count(self) -> Int { @shape.tables.sum(unique => unique.size) }
+pub fn Diagram.node_count(self) -> Size { @size }
 
 // Adds an option below all the others.
 pub fn Diagram.add_option(edit self) -> OptionId {
@@ -239,6 +243,7 @@ fn Diagram.add_node(edit self, option: OptionId, branches: Branches) -> NodeId {
   made = Node { option, branches, references: 0 }
   id = node.allocate(edit @pages, edit @shape.first_free_slot, made)
   @pages.suppose(proof_only(not @model.has(id)))
+  @size += 1
   @model = proof_only(@model.with_new_node(id, made))
   @shape.tables[option].insert(edit @pages, Entry { branches, id })
   proof if @pages.reads_back
@@ -334,6 +339,7 @@ fn Diagram.drop_reference(edit self, id: NodeId) -> Branches? {
 
   @shape.tables[held.option].remove(edit @pages, Entry { branches: held.branches, id })
   node.free(edit @pages, edit @shape.first_free_slot, id)
+  @size -= 1
   @model = proof_only(@model.without_node(id))
   proof if @pages.reads_back and old @is_intact() and was.is_held(id) {
     model.removing_a_node(was, @levels, old @shape.tables, @shape.tables, id)
