@@ -128,6 +128,14 @@ pub fn Diagram.commit(edit self) {
   @pages.commit()
 }
 
+// Frees the pages that an option's hash table no longer needs, as a commit does for them all.
+pub fn Diagram.shrink_table(edit self, option: OptionId) {
+  claim if @pages.reads_back { old @pages.reads_back }
+  claim if succeeds and @pages.reads_back and old @is_sound() { @is_sound() }
+
+  @shape.tables[option].shrink(edit @pages)
+}
+
 pub fn Diagram.close(take self) { @pages.close() }
 
 pub fn Diagram.option_count(self) -> Size { @shape.order.size }

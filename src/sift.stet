@@ -1,5 +1,5 @@
 // Reordering, by Rudell's sifting. Each option in turn is swapped up and down through the levels,
-// and is left where the diagram was smallest. Every swap is a commit of its own.
+// and is left where the diagram was smallest.
 import ./diagram { Diagram }
 import ./node { OptionId }
 import ./page { Damaged }
@@ -8,24 +8,28 @@ import ./pager { Pager }
 // An option turns back once the diagram is more than this many times its smallest size.
 const max_growth = 2
 
-// A committed swap: the options that are now above and below, and the number of nodes.
+// Whether each swap is a commit of its own, or all are left to the change that the pass is part of.
+pub type Commits = each_swap | left_to_caller
+
+// A finished swap: the options that are now above and below, and the number of nodes.
 pub data Swap { upper: OptionId, lower: OptionId, size: Int }
 
 // The best level that has been found for an option, and the number of nodes with it there.
 data Best { level: Size, size: Int }
 
 // Sifts each option once, and returns the number of nodes that are left.
-pub fn run_pass(edit graph: Diagram, on_swap: fn(Swap)) -> Int {
+pub fn run_pass(edit graph: Diagram, commits: Commits, on_swap: fn(Swap)) -> Int {
   // No arrangement that it tried was smaller, nor was the one that it began with.
   claim if succeeds {
     result == graph.node_count() and result <= old graph.node_count()
   }
 
   claim if succeeds {
-    every commit_swap(_, _) returned made { result <= made.size }
+    every make_swap(_, _, _) returned made { result <= made.size }
   }
 
-  claim never uses Diagram.swap except [commit_swap, on_swap]
+  claim never uses Diagram.swap except [make_swap, on_swap]
+  claim before make_swap(_, _, asked) { asked == commits }
 
   // No root's combinations change, and wherever a kill stops it, the last commit is sound.
   claim if succeeds { graph.preserves(old graph) }
@@ -35,7 +39,7 @@ pub fn run_pass(edit graph: Diagram, on_swap: fn(Swap)) -> Int {
   for option in widest_first(graph) {
     invariant graph.preserves(old graph)
 
-    size = sift(edit graph, option, size, on_swap)
+    size = sift(edit graph, option, size, commits, on_swap)
   }
 
   size
@@ -49,10 +53,16 @@ fn widest_first(graph: Diagram) -> List<OptionId> {
 }
 
 // Takes the number of nodes before, and returns the number after.
-fn sift(edit graph: Diagram, option: OptionId, size: Int, on_swap: fn(Swap)) -> Int {
+fn sift(
+  edit graph: Diagram,
+  option: OptionId,
+  size: Int,
+  commits: Commits,
+  on_swap: fn(Swap),
+) -> Int {
   claim if succeeds { result == graph.node_count() and result <= size }
   claim if succeeds {
-    every commit_swap(_, _) returned made { result <= made.size }
+    every make_swap(_, _, _) returned made { result <= made.size }
   }
 
   claim if succeeds { graph.preserves(old graph) }
@@ -63,10 +73,10 @@ fn sift(edit graph: Diagram, option: OptionId, size: Int, on_swap: fn(Swap)) -> 
 
   // The nearer end comes first, since the way there is always retraced.
   (near, far) = if start * 2 > bottom { (bottom, 0) } else { (0, bottom) }
-  travel(edit graph, option, :explore, near, edit best, on_swap)
-  travel(edit graph, option, :retrace, start, edit best, on_swap)
-  travel(edit graph, option, :explore, far, edit best, on_swap)
-  travel(edit graph, option, :retrace, best.level, edit best, on_swap)
+  travel(edit graph, option, :explore, near, edit best, commits, on_swap)
+  travel(edit graph, option, :retrace, start, edit best, commits, on_swap)
+  travel(edit graph, option, :explore, far, edit best, commits, on_swap)
+  travel(edit graph, option, :retrace, best.level, edit best, commits, on_swap)
 
   kept = graph.node_count()
   if kept != best.size {
@@ -85,10 +95,11 @@ fn travel(
   leg: Leg,
   goal: Size,
   edit best: Best,
+  commits: Commits,
   on_swap: fn(Swap),
 ) {
   claim best.size <= old best.size
-  claim every commit_swap(_, _) returned tried { best.size <= tried.size }
+  claim every make_swap(_, _, _) returned tried { best.size <= tried.size }
 
   claim if succeeds { graph.preserves(old graph) }
 
@@ -96,33 +107,40 @@ fn travel(
     invariant graph.preserves(old graph)
 
     level = graph.levels[option]
-    made = commit_swap(edit graph, if level < goal { level } else { level - 1 })
+    made = make_swap(edit graph, if level < goal { level } else { level - 1 }, commits)
     on_swap(made)
     if made.size < best.size { best = Best { level: graph.levels[option], size: made.size } }
     if leg is :explore and made.size > best.size * max_growth { return }
   }
 }
 
-fn commit_swap(edit graph: Diagram, level: Size) -> Swap {
-  claim if succeeds {
-    Diagram.commit returned _ and result.size == graph.node_count()
-  }
-
+fn make_swap(edit graph: Diagram, level: Size, commits: Commits) -> Swap {
+  claim if succeeds { result.size == graph.node_count() }
   claim if succeeds { graph.preserves(old graph) }
   claim before Diagram.commit(_) { Diagram.swap.calls.size == 1 }
 
-  // However long a pass is, its log never holds more than a cache's worth of pages and one swap.
-  claim if succeeds { graph.pages.has_short_log() }
+  // However many swaps are committed, the log never holds more than a cache's worth of pages and
+  // one.
+  claim if succeeds and commits is :each_swap {
+    Diagram.commit returned _ and graph.pages.has_short_log()
+  }
 
   // A checkpoint discards whatever hasn't been committed.
   claim before Pager.trim_log(_) { Diagram.commit returned _ }
 
   graph.swap(level)
-  graph.commit()
-  graph.pages.trim_log()
-  Swap {
-    upper: graph.shape.order[level],
-    lower: graph.shape.order[level + 1],
-    size: graph.node_count(),
+  (upper, lower) = (graph.shape.order[level], graph.shape.order[level + 1])
+  match commits {
+    :each_swap => {
+      graph.commit()
+      graph.pages.trim_log()
+    }
+    // A swap reads all of a table's pages, so these can't wait for the commit to shrink them.
+    :left_to_caller => {
+      graph.shrink_table(upper)
+      graph.shrink_table(lower)
+    }
   }
+
+  Swap { upper, lower, size: graph.node_count() }
 }

@@ -232,6 +232,7 @@ pub data Pass { nodes_before: Int, nodes_after: Int, swaps: Int }
 pub fn Store.reorder(edit self, on_swap: fn(Str, Str, Int)) -> Pass {
   // Wherever a kill stops it, the last commit is as sound as the store was, with the same meanings.
   claim before Diagram.commit(committed) { committed.preserves(old @graph) }
+  claim before sift.run_pass(_, commits, _) { commits is :each_swap }
 
   // A swap's commit doesn't save the catalog, so any earlier change has to go first.
   @commit()
@@ -239,7 +240,7 @@ pub fn Store.reorder(edit self, on_swap: fn(Str, Str, Int)) -> Pass {
   names = @catalog.options.keys()
   nodes_before = @node_count()
   var swaps = 0
-  nodes_after = sift.run_pass(edit @graph, made => {
+  nodes_after = sift.run_pass(edit @graph, :each_swap, made => {
     swaps += 1
     on_swap(names[made.upper], names[made.lower], made.size)
   })
