@@ -3,6 +3,7 @@ import cli
 import io
 import scan
 import system
+import ./auto
 import ./diagram { Diagram }
 import ./node
 import ./page { Damaged }
@@ -45,6 +46,7 @@ type Command =
   | order                       // list the options as they're asked, with their node counts
   | swap(option: Text)          // swap an option with the one that's asked next
   | reorder(Reorder)            // try each option at other levels, and keep the smallest order
+  | auto(setting: Text?)        // show or set when rules start a pass: on, off or a node limit
   | check                       // verify every page, node and reference count
 
 type Names = List<Text> where it.size > 0
@@ -134,6 +136,12 @@ fn run(target: Target, command: Command) {
     }
     :swap(option) => target.change((edit engine) => engine.swap(option))
     :reorder(options) => reorder(target, options)
+    :auto(none) => Console.print(describe_auto(target.read((edit engine) => engine.threshold())))
+    :auto(some(word)) => {
+      setting = auto.parse_setting(word)
+        else fail cli.invalid("models", "auto takes on, off or a number from 1 to 1000000000")
+      target.change((edit engine) => engine.set_auto(setting))
+    }
     :check => Console.print(target.read((edit engine) => verify(edit engine)))
   }
 }
@@ -158,6 +166,11 @@ fn describe(choice: Choice) -> Str {
   if not choice.can_have { "no" } else if choice.can_lack { "open" } else { "yes" }
 }
 
+fn describe_auto(threshold: auto.Threshold?) -> Text {
+  found = threshold else return "off"
+  "limit {found.limit.with_commas()}, next pass above {found.next_pass_above.with_commas()}"
+}
+
 // Exit codes. A wrong command line is 2.
 const refused: u8 = 1
 const file_failed: u8 = 3
@@ -173,6 +186,7 @@ fn main() -> u8 {
   target = Target { folder: arguments.folder.path(), cache: arguments.cache_pages }
   run(target, arguments.command) catch e {
     return match e {
+      cli.Error(mistake) => cli.report(mistake)
       Refusal(refusal) => report(refused, "{refusal}")
       scan.ParseError(mistake) =>
         report(refused, "line {mistake.line}, column {mistake.column}: {mistake.message}")

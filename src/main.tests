@@ -126,7 +126,14 @@ test "check finds damage to any page" (position: u16, is_cut: Bool) with scenari
 }
 
 // Between them, these show all of a store's state.
-const reads: List<Text> = ["s check", "s order", "s references", "s count", "s count --at spring"]
+const reads: List<Text> = [
+  "s check",
+  "s order",
+  "s references",
+  "s count",
+  "s count --at spring",
+  "s auto",
+]
 
 // The small caches make a transaction reach the log before it's committed.
 table Change | arguments: Str {
@@ -136,6 +143,7 @@ table Change | arguments: Str {
   restore    | "s restore spring"
   drop       | "s drop spring"
   swap       | "s --cache-pages 3 swap small"
+  auto       | "s auto 3"
 }
 
 fn with_saved_scooters(scene: fn()) {
@@ -348,6 +356,7 @@ test "a store that loses its log just after its first page changes gives no coun
 const every_command: List<Text> = [
   "init a", "declare horn", "rule small", "load rules", "count", "choices", "save fall",
   "restore spring", "drop spring", "references", "order", "swap eu", "reorder --trace", "check",
+  "auto", "auto off",
 ]
 
 test "wherever a change is killed, no command uses half-updated pages that have no log"
@@ -409,5 +418,69 @@ test "an option that's listed twice is refused, and stays on sale" with scenario
     expect models("rule '{accepted.join("' '")}'") == ""
     expect models("count") == "4\n"
     expect models("choices --with seat") == "red no\nblue no\ngreen yes\nseat yes\n"
+  })
+}
+
+test "auto sets the limit, and the default follows declare" with scenarios {
+  with_scooters(() => {
+    expect models("auto") == "limit 2,000, next pass above 2,000\n"
+    expect models("auto 1000000000") == ""
+    _ = models("declare {numbered("x", 139)}")
+    expect models("auto") == "limit 1,000,000,000, next pass above 1,000,000,000\n"
+    _ = models("save spring")
+    expect models("auto off") == ""
+    _ = models("restore spring")
+    expect models("auto") == "off\n"
+    expect models("auto on") == ""
+    expect models("auto") == "limit 2,044, next pass above 2,044\n"
+  })
+}
+
+test "auto takes no other argument, and changes nothing if it has none" with scenarios {
+  with_scooters(() => {
+    before = file_bytes("s/pages")
+    for wrong in [
+      "0",
+      "1000000001",
+      "9".repeat(30),
+      "-1",
+      "+1",
+      "1.5",
+      "1,000",
+      "''",
+      "ON",
+      "on 5",
+    ] {
+      outcome = run_command("s auto {wrong}")
+      expect (outcome.exit_code, outcome.stdout) == (2, "")
+    }
+
+    _ = models("auto")
+    expect file_bytes("s/pages") == before
+    expect run_command("t auto {each("", "on")}") == refusal("there's no store in t")
+  })
+}
+
+// The mark shows only in what `auto` prints, and only if it's above half the limit.
+fn mark() -> Int {
+  _ = models("auto 1")
+  above = models("auto").trim().trim_prefix("limit 1, next pass above ")
+  (above.to_int() else panic("it's a small number")) / 2
+}
+
+test "a pass sets the mark even if auto is off, and only smaller diagrams move it" with scenarios {
+  scenarios.run(main, autostart: false, () => {
+    _ = models("init a b c d")
+    _ = models("auto off")
+    _ = models("save empty")
+    _ = models("rule 'a iff c' 'b iff d'")
+    _ = models("save pairs")
+    expect models("reorder").starts_with("9 -> 6 nodes") and mark() == 6
+    _ = models("swap c")
+    expect models("check").starts_with("ok: 9 nodes") and mark() == 6
+    _ = models("restore empty")
+    expect mark() == 6
+    _ = models("drop pairs")
+    expect mark() == 0
   })
 }

@@ -3,6 +3,7 @@
 import big { Nat }
 import bytes { Bytes }
 import ./audit
+import ./auto { Setting, Threshold, Trigger }
 import ./blob
 import ./diagram { Diagram }
 import ./logic
@@ -23,6 +24,7 @@ data Catalog {
   // The root of the combinations that all the rules allow.
   current: NodeId = node.allowed,
   references: Map<Text, Reference> = Map(),
+  trigger: Trigger = Trigger {},
 }
 
 // A root as it was once saved. It covers only the options that had been declared by then.
@@ -138,9 +140,14 @@ pub fn Store.commit(edit self) {
 
 pub fn Store.close(take self) { (take @graph).close() }
 
-pub fn Store.node_count(self) -> Int { @graph.node_count() }
+pub fn Store.node_count(self) -> Size { @graph.node_count() }
 
 pub fn Store.page_count(edit self) -> Int { @graph.pages.page_count() }
+
+// It's none if adding rules never makes a pass.
+pub fn Store.threshold(self) -> Threshold? { @catalog.trigger.threshold(@catalog.options.size) }
+
+pub fn Store.set_auto(edit self, setting: Setting) { @catalog.trigger.setting = setting }
 
 pub fn Store.declare(edit self, names: [Text]) {
   for name in names {
@@ -148,6 +155,8 @@ pub fn Store.declare(edit self, names: [Text]) {
     if @catalog.options.has(name) { fail Refusal.option_exists(name) }
     @catalog.options[name] = @graph.add_option()
   }
+
+  @lower_mark()
 }
 
 // Adds the rule on each line.
@@ -168,6 +177,7 @@ pub fn Store.add_rules(edit self, text: Str) {
     root = logic.constrain(edit @graph, @catalog.current, added)
     if root == node.forbidden { fail Refusal.no_model_left(line) }
     @graph.release(replace(edit @catalog.current, root))
+    @lower_mark()
   }
 }
 
@@ -186,6 +196,7 @@ pub fn Store.save(edit self, name: Str) {
   if @catalog.references.has(name) { fail Refusal.reference_exists(name) }
   @graph.retain(@catalog.current)
   @catalog.references[name] = @current()
+  @lower_mark()
 }
 
 // Goes back to a reference's combinations, in place of the current rules.
@@ -195,6 +206,7 @@ pub fn Store.restore(edit self, name: Str) {
   root = @reference_named(name).root
   @graph.retain(root)
   @graph.release(replace(edit @catalog.current, root))
+  @lower_mark()
 }
 
 pub fn Store.drop(edit self, name: Str) {
@@ -205,6 +217,7 @@ pub fn Store.drop(edit self, name: Str) {
   root = @reference_named(name).root
   @catalog.references.retain((other, _) => other != name)
   @graph.release(root)
+  @lower_mark()
 }
 
 // Returns each reference's name and root, in the order that they were saved.
@@ -223,6 +236,7 @@ pub fn Store.swap(edit self, name: Str) {
   level = @graph.levels[@option_named(@current(), name)]
   if level + 1 == @graph.option_count() { fail Refusal.nothing_below(name) }
   @graph.swap(level)
+  @lower_mark()
 }
 
 pub data Pass { nodes_before: Int, nodes_after: Int, swaps: Int }
@@ -245,6 +259,7 @@ pub fn Store.reorder(edit self, on_swap: fn(Str, Str, Int)) -> Pass {
     on_swap(names[made.upper], names[made.lower], made.size)
   })
 
+  @catalog.trigger.mark = nodes_after
   Pass { nodes_before, nodes_after, swaps }
 }
 
@@ -288,6 +303,11 @@ pub fn Store.verify(edit self) {
   own_pages = blob.page_numbers(edit @graph.pages, catalog_page)
   roots = @catalog.references.map((_, reference) => reference.root) + [@catalog.current]
   audit.verify(edit @graph, roots, own_pages)
+}
+
+// Even a change that frees no nodes calls this, since an interrupted `reorder` may have.
+fn Store.lower_mark(edit self) {
+  @catalog.trigger.mark = min(@catalog.trigger.mark, @node_count())
 }
 
 fn Store.current(self) -> Reference {

@@ -1,3 +1,4 @@
+import codec
 import io
 import system { FakeDisk }
 import ./fixtures { Formula, Letter, allowed_from, combinations }
@@ -5,6 +6,9 @@ import ./fixtures { Formula, Letter, allowed_from, combinations }
 with Fs, Disk, FileInfo, FileControl = FakeDisk.new()
 
 type Season = spring | fall
+
+// A diagram of six options can pass any of these.
+type SmallLimit = Int where 1 <= it <= 24
 
 type Action =
   | add_rule(Formula)
@@ -14,6 +18,7 @@ type Action =
   | drop(Season)
   | swap(Letter)
   | reorder
+  | set_limit(SmallLimit?)
 
 // How the run that takes an action ends.
 type Ending = closed | killed_after_commit | killed_before_commit
@@ -21,20 +26,56 @@ type Ending = closed | killed_after_commit | killed_before_commit
 type Runs = List<(Action, Ending)> where it.size <= 12
 
 // The allowed combinations, as plain lists.
-data Model { current: List<Int> = combinations, saved: Map<Season, List<Int>> = Map() }
+data Model {
+  current: List<Int> = combinations,
+  saved: Map<Season, List<Int>> = Map(),
+  limit: Int? = 2000,
+  mark: Int = 0,
+}
 
-fn Model.apply(edit self, action: Action) {
+// A diagram has a node for each set of combinations that's left once the options above some level
+// are answered, and that depends on that level's option.
+fn Model.size(self, order: [Letter]) -> Int {
+  var size = 0, sets = Set.of(@saved.values() + [@current])
+  for letter in order {
+    var below = Set<List<Int>>()
+    for set in sets {
+      no = set.filter(each => not letter.is_in(each))
+      yes = set.filter(each => letter.is_in(each)).map(each => each - (1 << Int(letter)))
+      if no != yes { size += 1 }
+      below.extend([no, yes])
+    }
+
+    sets = below
+  }
+
+  size
+}
+
+// The orders are the store's own, before the action and after it.
+fn Model.apply(edit self, action: Action, was: [Letter], order: [Letter]) {
   match action {
     :add_rule(formula) => {
       left = @current.filter(combination => formula.allows(combination))
-      if not left.is_empty() { @current = left }
+      if left.is_empty() { return }
+      @current = left
     }
-    :add_dense_rule(seed) => @apply(:add_rule(:listed(seed)))
-    :save(season) => if not @saved.has(season) { @saved[season] = @current }
-    :restore(season) => if @saved.get(season) is some(saved) { @current = saved }
-    :drop(season) => _ = @saved.swap_remove(season)
-    :swap(_) | :reorder => {}
+    :add_dense_rule(seed) => @apply(:add_rule(:listed(seed)), was, order)
+    :save(season) => {
+      if @saved.has(season) { return }
+      @saved[season] = @current
+    }
+    :restore(season) => @current = @saved.get(season) else return
+    :drop(season) => if @saved.swap_remove(season) is none { return }
+    :swap(letter) => if letter == was.last() { return }
+    :reorder => @mark = @size(order)
+    :set_limit(limit) => {
+      @limit = limit
+      return
+    }
   }
+
+  @mark = min(@mark, @size(order))
 }
 
 fn Store.apply(edit self, action: Action) {
@@ -46,6 +87,7 @@ fn Store.apply(edit self, action: Action) {
     :drop(season) => @drop(season.name)
     :swap(letter) => @swap(letter.name)
     :reorder => _ = @reorder((_, _, _) => {})
+    :set_limit(limit) => @set_auto(if limit is some(fixed) { :fixed(fixed) } else { :off })
   }
 }
 
@@ -62,12 +104,18 @@ test "a store agrees with plain lists, across runs" (runs: Runs) {
   created.commit()
   created.close()
 
+  var was: List<Letter> = Letter.all
   for (action, ending) in runs {
     run(action, ending)
-    if ending is not :killed_before_commit { model.apply(action) }
 
     var engine = open("store", :reading, 64)
     engine.verify()
+    order = engine.graph.shape.order.map(option => Letter.all[option])
+    if ending is not :killed_before_commit { model.apply(action, was, order) }
+    was = order
+
+    expect engine.node_count() == model.size(order) and engine.catalog.trigger.mark == model.mark
+    expect engine.threshold()?.limit == model.limit
     expect allowed_from(edit engine.graph, engine.catalog.current) == model.current
     expect engine.references().size == model.saved.size
     for season, saved in model.saved {
@@ -205,4 +253,42 @@ test "a list of options leaves each of them on sale, whether it's accepted or re
   engine.add_rules("{each("one_of", "at_most_one")}({items})") catch _ {}
   choices = engine.choices(Selection {}) else panic("no rule may leave nothing to build")
   expect choices.all(((_, choice)) => choice.can_have)
+}
+
+test "an interrupted reorder and auto keep the mark, and the next change lowers it" {
+  var engine = open("store", :creating, 8)
+  engine.declare(["a", "b", "c", "d"])
+  engine.add_rules("a iff c\nb iff d")
+  engine.catalog.trigger.mark = 9
+  engine.commit()
+  engine.close()
+
+  // The first leaves 6 nodes, so the second starts below the mark.
+  for _ in 0..2 {
+    engine = open("store", :writing, 8)
+    _ = engine.reorder((_, _, _) => {})
+    engine.close()
+  }
+
+  engine = open("store", :writing, 8)
+  engine.set_auto(:fixed(1))
+  expect engine.node_count() == 6 and engine.catalog.trigger.mark == 9
+  if each(false, true) { engine.declare(["e"]) } else { engine.save("spring") }
+  expect engine.catalog.trigger.mark == 6
+}
+
+test "a store from before there was a mark has the default limit, and a mark of 0" {
+  var engine = open("store", :creating, 8)
+  engine.declare(["a", "b"])
+
+  // What that program saved after `init a b` and `save spring`.
+  saved = codec.from_hex("83bf628d83599401644161004162016246737072696e6782b82e45600102")
+    else panic("it's hex")
+  blob.save(edit engine.graph.pages, catalog_page, saved)
+  engine.graph.commit()
+  engine.close()
+
+  engine = open("store", :reading, 8)
+  expect engine.catalog.trigger == Trigger { setting: :on, mark: 0 }
+  expect engine.count(Selection { reference: "spring" }) == Nat.from_u64(4)
 }

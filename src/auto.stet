@@ -1,0 +1,40 @@
+// Decides when adding a rule is followed by a reordering pass that nobody asked for.
+
+const lowest_default_limit = 2000
+
+pub type FixedLimit = Int where 1 <= it <= 1_000_000_000
+
+pub type Setting = on | off | fixed(FixedLimit)
+
+pub fn parse_setting(word: Str) -> Setting? {
+  match word {
+    "on" => :on
+    "off" => :off
+    else => :fixed(try FixedLimit.of(try word.parse_digits(10)))
+  }
+}
+
+pub data Trigger {
+  setting: Setting = :on,
+  // The size that the last completed pass left, or the smallest that a change has left since.
+  mark: Size = 0,
+}
+
+pub data Threshold { limit: Int, next_pass_above: Int }
+
+// It's none if the passes are off.
+pub fn Trigger.threshold(self, option_count: Size) -> Threshold? {
+  limit = match @setting {
+    :on => max(option_count * option_count / 10, lowest_default_limit)
+    :off => return none
+    :fixed(fixed) => fixed
+  }
+
+  Threshold { limit, next_pass_above: max(limit, 2 * @mark) }
+}
+
+test "the default limit is a tenth of the square of the number of options, or 2,000" {
+  (option_count, limit) =
+    each((0, 2000), (141, 2000), (142, 2016), (143, 2044), (10_000, 10_000_000))
+  expect Trigger {}.threshold(option_count) == Threshold { limit, next_pass_above: limit }
+}
