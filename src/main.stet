@@ -112,11 +112,11 @@ fn run(target: Target, command: Command) {
   match command {
     :init(options) => target.change(:creating, (edit engine) => engine.declare(options))
     :declare(options) => target.change((edit engine) => engine.declare(options))
-    :rule(rules) => target.change((edit engine) => engine.add_rules(rules.join("\n")))
+    :rule(rules) => target.change((edit engine) => { _ = engine.add_rules(rules.join("\n")) })
     :load(file) => {
       // Outside a comment, a rule is all ASCII, so the parser refuses any byte that this replaces.
       text = io.reader_or_stdin(file.path()).read_all().utf8_lossy()
-      target.change((edit engine) => engine.add_rules(text.trim_prefix("\u{feff}")))
+      target.change((edit engine) => { _ = engine.add_rules(text.trim_prefix("\u{feff}")) })
     }
     :count(filter) =>
       Console.print(target.read((edit engine) => engine.count(filter.selection())).decimal())

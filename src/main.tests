@@ -484,3 +484,43 @@ test "a pass sets the mark even if auto is off, and only smaller diagrams move i
     expect mark() == 0
   })
 }
+
+// In the order that they're declared, these take 3, 9, 21 and 45 nodes.
+const pairs: List<Text> = ["a1 iff b1", "a2 iff b2", "a3 iff b3", "a4 iff b4"]
+const quoted_pairs: Text = "'{pairs.join("' '")}'"
+
+fn with_pairs(limit: Int, scene: fn()) {
+  scenarios.run(main, autostart: false, files: [("pairs", pairs.join("\n"))], () => {
+    _ = models("init a1 a2 a3 a4 b1 b2 b3 b4")
+    expect models("auto {limit}") == ""
+    scene()
+  })
+}
+
+test "rules end in the same order, whether they're loaded or given one at a time" with scenarios {
+  with_pairs(8, () => {
+    for command in each(["load pairs"], pairs.map(line => "rule '{line}'")) {
+      expect models(command) == ""
+    }
+
+    expect models("order") == "a1 1\nb1 2\na2 1\nb2 2\na3 1\nb3 2\na4 1\nb4 2\n"
+    expect models("auto") == "limit 8, next pass above 24\n" and models("count") == "16\n"
+  })
+}
+
+test "only a rule starts a pass, and the nodes of references count" with scenarios {
+  with_pairs(45, () => {
+    _ = models("save empty")
+    _ = models("load pairs")
+    _ = models("save pairs")
+    for command in ["auto 8", "restore empty", "declare bell", "save again", "drop again"] {
+      _ = models(command)
+      expect models("check").starts_with("ok: 45 nodes")
+    }
+
+    references = models("references")
+    _ = models("rule bell")
+    expect models("check").starts_with("ok: 13 nodes") and models("references") == references
+    expect models("count --at pairs") == "16\n" and models("count") == "256\n"
+  })
+}

@@ -159,8 +159,8 @@ pub fn Store.declare(edit self, names: [Text]) {
   @lower_mark()
 }
 
-// Adds the rule on each line.
-pub fn Store.add_rules(edit self, text: Str) {
+// Adds the rule on each line. Returns the passes that it made, each with the line that it followed.
+pub fn Store.add_rules(edit self, text: Str) -> List<(Int, Pass)> {
   claim if old @catalog.current != node.forbidden { @catalog.current != node.forbidden }
 
   // What's left is just what was allowed before, and follows every rule that was read.
@@ -169,6 +169,7 @@ pub fn Store.add_rules(edit self, text: Str) {
   }
 
   parsed = rule.parse_lines(text, @catalog.options)
+  var passes = List<(Int, Pass)>()
   for done, (line, added) in parsed {
     invariant if @graph.pages.reads_back and old @is_sound() {
       @is_sound() and @keeps_references(old self) and @narrows(old @allowed(), parsed[..done])
@@ -178,7 +179,12 @@ pub fn Store.add_rules(edit self, text: Str) {
     if root == node.forbidden { fail Refusal.no_model_left(line) }
     @graph.release(replace(edit @catalog.current, root))
     @lower_mark()
+    if @threshold() is some(threshold) and @node_count() > threshold.next_pass_above {
+      passes.push((line, @make_pass(:left_to_caller, _ => {})))
+    }
   }
+
+  passes
 }
 
 spec fn Store.narrows(self, before: Meaning, rules: [(Int, rule.Rule)]) -> Bool {
@@ -252,11 +258,15 @@ pub fn Store.reorder(edit self, on_swap: fn(Str, Str, Int)) -> Pass {
   @commit()
 
   names = @catalog.options.keys()
+  @make_pass(:each_swap, made => on_swap(names[made.upper], names[made.lower], made.size))
+}
+
+fn Store.make_pass(edit self, commits: sift.Commits, on_swap: fn(sift.Swap)) -> Pass {
   nodes_before = @node_count()
   var swaps = 0
-  nodes_after = sift.run_pass(edit @graph, :each_swap, made => {
+  nodes_after = sift.run_pass(edit @graph, commits, made => {
     swaps += 1
-    on_swap(names[made.upper], names[made.lower], made.size)
+    on_swap(made)
   })
 
   @catalog.trigger.mark = nodes_after

@@ -59,6 +59,13 @@ fn Model.apply(edit self, action: Action, was: [Letter], order: [Letter]) {
       left = @current.filter(combination => formula.allows(combination))
       if left.is_empty() { return }
       @current = left
+      size = @size(was)
+      if @limit is some(limit) and size > limit and size > 2 * @mark {
+        @mark = @size(order)
+        expect @mark <= size
+      } else {
+        expect order == was
+      }
     }
     :add_dense_rule(seed) => @apply(:add_rule(:listed(seed)), was, order)
     :save(season) => {
@@ -80,8 +87,8 @@ fn Model.apply(edit self, action: Action, was: [Letter], order: [Letter]) {
 
 fn Store.apply(edit self, action: Action) {
   match action {
-    :add_rule(formula) => @add_rules(formula.text())
-    :add_dense_rule(seed) => @add_rules(Formula.listed(seed).text())
+    :add_rule(formula) => _ = @add_rules(formula.text())
+    :add_dense_rule(seed) => _ = @add_rules(Formula.listed(seed).text())
     :save(season) => @save(season.name)
     :restore(season) => @restore(season.name)
     :drop(season) => @drop(season.name)
@@ -161,9 +168,9 @@ test "a fault at any write of a pass, or of its checkpoints, loses no swap that 
   names: List<Text> = ["a", "b", "c"]
   var created = open("store", :creating, cache)
   created.declare(names)
-  created.add_rules("a iff c")
+  _ = created.add_rules("a iff c")
   created.save("spring")
-  created.add_rules("b")
+  _ = created.add_rules("b")
   created.commit()
   created.close()
 
@@ -207,7 +214,7 @@ test "a fault at any write of a pass, or of its checkpoints, loses no swap that 
 test "a killed run's log isn't applied to a backup that was copied over its pages" {
   var engine = open("store", :creating, 8)
   engine.declare(["a", "b", "c"])
-  engine.add_rules("a or b")
+  _ = engine.add_rules("a or b")
   engine.commit()
   engine.close()
   backup = io.read("store/pages")
@@ -234,7 +241,7 @@ test "a change stays with its own store when a backup takes the folder's place" 
   io.rename("store", "moved")
   io.make_folders("store")
   io.save("store/pages", backup)
-  engine.add_rules("a")
+  _ = engine.add_rules("a")
   engine.commit()
   _ = take engine
 
@@ -250,7 +257,7 @@ test "a list of options leaves each of them on sale, whether it's accepted or re
   var engine = open("store", :creating, 8)
   engine.declare(Letter.all.map(letter => Text(letter.name)))
   items = listed.map(letter => letter.name).join(", ")
-  engine.add_rules("{each("one_of", "at_most_one")}({items})") catch _ {}
+  _ = engine.add_rules("{each("one_of", "at_most_one")}({items})") catch _ {}
   choices = engine.choices(Selection {}) else panic("no rule may leave nothing to build")
   expect choices.all(((_, choice)) => choice.can_have)
 }
@@ -258,7 +265,7 @@ test "a list of options leaves each of them on sale, whether it's accepted or re
 test "an interrupted reorder and auto keep the mark, and the next change lowers it" {
   var engine = open("store", :creating, 8)
   engine.declare(["a", "b", "c", "d"])
-  engine.add_rules("a iff c\nb iff d")
+  _ = engine.add_rules("a iff c\nb iff d")
   engine.catalog.trigger.mark = 9
   engine.commit()
   engine.close()
@@ -291,4 +298,35 @@ test "a store from before there was a mark has the default limit, and a mark of 
   engine = open("store", :reading, 8)
   expect engine.catalog.trigger == Trigger { setting: :on, mark: 0 }
   expect engine.count(Selection { reference: "spring" }) == Nat.from_u64(4)
+}
+
+fn new_store(folder: Path, setting: Setting) -> Store {
+  var engine = open(folder, :creating, 8)
+  engine.declare(Letter.all.map(letter => Text(letter.name)))
+  engine.set_auto(setting)
+  engine
+}
+
+type Seeds = List<u16> where it.size <= 3
+
+test "a load makes just the passes that a maker who watched its size would ask for" (
+  limit: SmallLimit,
+  seeds: Seeds,
+) {
+  rules: List<Text> = ["a iff d", "b requires e"] + seeds.map(seed => Formula.listed(seed).text())
+  var by_hand = new_store("by_hand", :off), asked = List<(Int, Pass)>(), mark = 0
+  for index, line in rules {
+    expect by_hand.add_rules(line).is_empty()
+    size = by_hand.node_count()
+    mark = min(mark, size)
+    if size > limit and size > 2 * mark {
+      asked.push((index + 1, by_hand.reorder((_, _, _) => {})))
+      mark = by_hand.node_count()
+    }
+  }
+
+  var loaded = new_store("loaded", :fixed(limit))
+  expect loaded.add_rules(rules.join("\n")) == asked
+  expect loaded.order() == by_hand.order() and loaded.catalog.trigger.mark == mark
+  loaded.verify()
 }

@@ -96,6 +96,7 @@ def kill_change(*arguments):
 
 
 models("init", *[f"{side}{i}" for side in "ab" for i in range(PAIRS)])
+models("auto", "off")
 models("rule", *[f"a{i} iff b{i}" for i in range(PAIRS)])
 models("save", "matched")
 models("rule", "a0 and not b5")

@@ -14,6 +14,7 @@ expect() {
 
 # With all the a's asked first, n pairs take 3 * 2^n - 3 nodes. Side by side, they take 3 * n.
 expect '' wide init $(seq -f a%g 17) $(seq -f b%g 17)
+expect '' wide auto off
 for i in $(seq 17); do echo "a$i iff b$i"; done > rules
 expect '' wide load rules
 expect 'ok: 393,213 nodes *' wide check
