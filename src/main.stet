@@ -33,21 +33,22 @@ data Arguments {
 Arguments is cli.Cli { folder as "STORE", command as "COMMAND" }
 
 type Command =
-  | init(options: List<Text>)   // make a store with these yes-or-no options
-  | declare(options: Names)     // add more options
-  | rule(rules: Rules)          // add rules, as in 'turbo requires disc_brakes and not market_eu'
-  | load(file: cli.FileOrDash)  // add the rule on each line of a file
-  | count(Filter)               // print the number of valid models
-  | choices(Filter)             // list each option as open, yes or no
-  | save(name: Text)            // keep the combinations that are allowed now as a reference
-  | restore(name: Text)         // replace the current rules with a reference's
-  | drop(name: Text)            // remove a reference
-  | references                  // list each reference and its root node
-  | order                       // list the options as they're asked, with their node counts
-  | swap(option: Text)          // swap an option with the one that's asked next
-  | reorder(Reorder)            // try each option at other levels, and keep the smallest order
-  | auto(setting: Text?)        // show or set when rules start a pass: on, off or a node limit
-  | check                       // verify every page, node and reference count
+  | init(options: List<Text>)  // make a store with these yes-or-no options
+  | declare(options: Names)    // add more options
+  // add rules, as in 'turbo requires disc_brakes and not market_eu'
+  | rule(rules: Rules, Adding)
+  | load(file: cli.FileOrDash, Adding)  // add the rule on each line of a file
+  | count(Filter)  // print the number of valid models
+  | choices(Filter)  // list each option as open, yes or no
+  | save(name: Text)  // keep the combinations that are allowed now as a reference
+  | restore(name: Text)  // replace the current rules with a reference's
+  | drop(name: Text)  // remove a reference
+  | references  // list each reference and its root node
+  | order  // list the options as they're asked, with their node counts
+  | swap(option: Text)  // swap an option with the one that's asked next
+  | reorder(Reorder)  // try each option at other levels, and keep the smallest order
+  | auto(setting: Text?)  // show or set when rules start a pass: on, off or a limit
+  | check  // verify every page, node and reference count
 
 type Names = List<Text> where it.size > 0
 type Rules = List<RuleText> where it.size > 0
@@ -65,6 +66,10 @@ Filter is cli.Cli {
 
 fn Filter.selection(self) -> Selection {
   Selection { reference: @at, having: @having, lacking: @lacking }
+}
+
+data Adding {
+  trace: Bool,  // print each pass that the rules started, once they're committed
 }
 
 data Reorder {
@@ -112,11 +117,11 @@ fn run(target: Target, command: Command) {
   match command {
     :init(options) => target.change(:creating, (edit engine) => engine.declare(options))
     :declare(options) => target.change((edit engine) => engine.declare(options))
-    :rule(rules) => target.change((edit engine) => { _ = engine.add_rules(rules.join("\n")) })
-    :load(file) => {
+    :rule(rules, options) => add_rules(target, rules.join("\n"), options)
+    :load(file, options) => {
       // Outside a comment, a rule is all ASCII, so the parser refuses any byte that this replaces.
       text = io.reader_or_stdin(file.path()).read_all().utf8_lossy()
-      target.change((edit engine) => { _ = engine.add_rules(text.trim_prefix("\u{feff}")) })
+      add_rules(target, text.trim_prefix("\u{feff}"), options)
     }
     :count(filter) =>
       Console.print(target.read((edit engine) => engine.count(filter.selection())).decimal())
@@ -146,13 +151,24 @@ fn run(target: Target, command: Command) {
   }
 }
 
+fn add_rules(target: Target, text: Str, options: Adding) {
+  passes = target.change((edit engine) => engine.add_rules(text))
+  if options.trace {
+    for (line, pass) in passes { Console.print("line {line}: {describe_pass(pass)}") }
+  }
+}
+
 fn reorder(target: Target, options: Reorder) {
   pass = target.change((edit engine) => engine.reorder((upper, lower, size) => {
     if options.trace { Console.print("{upper} above {lower}: {nodes(size)}") }
   }))
 
+  Console.print(describe_pass(pass))
+}
+
+fn describe_pass(pass: store.Pass) -> Text {
   swaps = pass.swaps.with_noun("swap", "swaps")
-  Console.print("{pass.nodes_before.with_commas()} -> {nodes(pass.nodes_after)} after {swaps}")
+  "{pass.nodes_before.with_commas()} -> {nodes(pass.nodes_after)} after {swaps}"
 }
 
 fn verify(edit engine: Store) -> Text {

@@ -524,3 +524,24 @@ test "only a rule starts a pass, and the nodes of references count" with scenari
     expect models("count --at pairs") == "16\n" and models("count") == "256\n"
   })
 }
+
+test "a refused rule undoes the passes before it, and none is printed" with scenarios {
+  with_pairs(8, () => {
+    before = file_bytes("s/pages")
+    cache = each(2, 16384)
+    expect run_command("s --cache-pages {cache} rule --trace {quoted_pairs} 'a1 and not b1'")
+      == refusal("line 5: this rule would leave no valid model")
+    expect file_bytes("s/pages") == before and read_file_bytes("s/log") is none
+
+    expect models("--cache-pages {cache} rule --trace {quoted_pairs}")
+      == "line 2: 9 -> 6 nodes after 53 swaps\nline 4: 24 -> 12 nodes after 111 swaps\n"
+    expect models("auto") == "limit 8, next pass above 24\n"
+  })
+}
+
+test "a trace counts blank lines and comments, as an error does" with scenarios {
+  with_pairs(8, () => {
+    expect run_command("s load --trace -", input: "# Pairs\r\na1 iff b1\r\ra2 iff b2\n")
+      == CommandResult { stdout: "line 4: 9 -> 6 nodes after 53 swaps\n" }
+  })
+}

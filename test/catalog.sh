@@ -1,0 +1,24 @@
+#!/bin/sh
+# Loads a catalog whose options are declared in a bad order through the built program, $PROGRAM.
+set -eu
+examples=$(dirname "$0")/../examples
+
+expect() {
+  expected=$1
+  shift
+  actual=$("$PROGRAM" "$@")
+  [ "$actual" = "$expected" ] || { echo "$*: expected '$expected', but got '$actual'"; exit 1; }
+}
+
+expect '' loaded init $(cat "$examples/catalog.options")
+expect 'line 32: 2,882 -> 389 nodes after 31,205 swaps
+line 38: 2,572 -> 281 nodes after 32,005 swaps
+line 50: 2,097 -> 432 nodes after 33,277 swaps
+line 59: 2,129 -> 810 nodes after 34,504 swaps
+line 68: 2,549 -> 632 nodes after 35,835 swaps' loaded load --trace "$examples/catalog.rules"
+expect 19128700439585382912 loaded count
+
+expect '' stepwise init $(cat "$examples/catalog.options")
+while read -r rule; do expect '' stepwise rule "$rule"; done < "$examples/catalog.rules"
+expect "$("$PROGRAM" loaded order)" stepwise order
+"$PROGRAM" loaded check
