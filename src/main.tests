@@ -545,3 +545,20 @@ test "a trace counts blank lines and comments, as an error does" with scenarios 
       == CommandResult { stdout: "line 4: 9 -> 6 nodes after 53 swaps\n" }
   })
 }
+
+test "whatever fails, rules and their passes are committed wholly or not at all" with scenarios {
+  scenarios.run(main, autostart: false, () => {
+    for command in ["init a b c", "save spring", "auto 1"] { _ = models(command) }
+
+    // The pass changes the order and the mark, and another rule follows it.
+    change = "--cache-pages {each(5, 16384)} rule b 'a iff c' a"
+    write_file("sample/pages", file_bytes("s/pages"))
+    expect run_command("sample {change} --trace").stdout == "line 2: 5 -> 4 nodes after 13 swaps\n"
+    check_all_or_nothing("s {change}", reads: reads)
+  })
+}
+
+test "rules that start passes take turns with other commands" with scenarios {
+  second = each("s auto off", "s auto", "s order", "s rule --trace 'a1 iff b4'")
+  with_pairs(8, () => check_concurrent("s load --trace pairs", second, reads: reads))
+}

@@ -25,7 +25,7 @@ def answers():
 
 
 def state():
-    return models("check"), models("order"), models("count"), models("references")
+    return [models(command) for command in ["check", "order", "count", "references", "auto"]]
 
 
 def reset():
@@ -112,3 +112,10 @@ kill_change("restore", "matched")
 kill_change("drop", "narrow")
 kill_change("save", "n" * 100_000)
 kill_change("declare", *[f"extra_option_{i}" for i in range(5000)])
+kill_change("auto", "1")
+
+# From here on a rule starts a pass, and `auto` shows the mark.
+reset()
+models("auto", "1")
+shutil.copy("store/pages", "start/pages")
+kill_change("rule", "a2 or b11", "a3 or b10")

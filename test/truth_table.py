@@ -63,8 +63,9 @@ def compare(store, reference, table):
         assert models(store, "choices", *selection).splitlines() == expected
 
 
-for store in "abc":
+for store, setting in zip("abcde", ["off", "off", "off", "on", "50"]):
     models(store, "init", *OPTIONS)
+    models(store, "auto", setting)
     current, saved = EVERYTHING, {}
     for step in range(8):
         for _ in range(5):
