@@ -24,6 +24,15 @@ pub data Threshold { limit: Int, next_pass_above: Int }
 
 // It's none if the passes are off.
 pub fn Trigger.threshold(self, option_count: Size) -> Threshold? {
+  claim (result is none) == (@setting is :off)
+
+  // A diagram is above the threshold just when it's above both the limit and twice the mark.
+  claim if result is some(found) {
+    every size: Size {
+      (size > found.next_pass_above) == (size > found.limit and size > @mark + @mark)
+    }
+  }
+
   limit = match @setting {
     :on => max(option_count * option_count / 10, lowest_default_limit)
     :off => return none

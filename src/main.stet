@@ -10,6 +10,7 @@ import ./page { Damaged }
 import ./page_files { Access, OpenError }
 import ./pager { CachePages, Pager, StoreFull }
 import ./query { Choice }
+import ./sift
 import ./store { Refusal, Selection, Store }
 import ./unique_table { UniqueTable }
 
@@ -22,6 +23,9 @@ claim never uses Pager.suppose except [
   Diagram.get,
   Diagram.add_node,
 ]
+
+// No other command makes a pass.
+claim never uses sift.run_pass except [Store.add_rules, Store.reorder]
 
 // Keeps the allowed combinations of a product's options in the folder STORE.
 data Arguments {
@@ -152,6 +156,9 @@ fn run(target: Target, command: Command) {
 }
 
 fn add_rules(target: Target, text: Str, options: Adding) {
+  // Nothing is printed until the change is committed, and the store is closed.
+  claim before Console.print(_) { Target.change returned _ }
+
   passes = target.change((edit engine) => engine.add_rules(text))
   if options.trace {
     for (line, pass) in passes { Console.print("line {line}: {describe_pass(pass)}") }

@@ -3,6 +3,7 @@
 import ./diagram { Diagram }
 import ./node { OptionId }
 import ./page { Damaged }
+import ./page_files { PageFiles }
 import ./pager { Pager }
 
 // An option turns back once the diagram is more than this many times its smallest size.
@@ -30,6 +31,7 @@ pub fn run_pass(edit graph: Diagram, commits: Commits, on_swap: fn(Swap)) -> Int
 
   claim never uses Diagram.swap except [make_swap, on_swap]
   claim before make_swap(_, _, asked) { asked == commits }
+  claim if commits is :left_to_caller { commits_nothing() }
 
   // No root's combinations change, and wherever a kill stops it, the last commit is sound.
   claim if succeeds { graph.preserves(old graph) }
@@ -43,6 +45,11 @@ pub fn run_pass(edit graph: Diagram, commits: Commits, on_swap: fn(Swap)) -> Int
   }
 
   size
+}
+
+// A checkpoint would discard the change that's open.
+pub spec fn commits_nothing() -> Bool {
+  Pager.commit never called and PageFiles.checkpoint never called
 }
 
 // An option with no nodes is left out, since its level makes no difference.
@@ -118,6 +125,8 @@ fn make_swap(edit graph: Diagram, level: Size, commits: Commits) -> Swap {
   claim if succeeds { result.size == graph.node_count() }
   claim if succeeds { graph.preserves(old graph) }
   claim before Diagram.commit(_) { Diagram.swap.calls.size == 1 }
+  claim before Diagram.commit(committed) { committed.preserves(old graph) }
+  claim if commits is :left_to_caller { commits_nothing() }
 
   // However many swaps are committed, the log never holds more than a cache's worth of pages and
   // one.

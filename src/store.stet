@@ -46,6 +46,7 @@ pub type Store { graph: Diagram, catalog: Catalog }
       @is_sound() and @keeps_references(old self)
     }
   }
+  claim every method except [set_auto] { @catalog.trigger.setting == old @catalog.trigger.setting }
   // Nothing else changes what the current rules allow.
   claim every method except [add_rules, restore, verify] {
     if succeeds and @graph.pages.reads_back and old @is_sound() {
@@ -168,12 +169,24 @@ pub fn Store.add_rules(edit self, text: Str) -> List<(Int, Pass)> {
     every rule.parse_lines(_, _) returned rules { @narrows(old @allowed(), rules) }
   }
 
+  // The rules and their passes are all left to the caller's one commit.
+  claim sift.commits_nothing()
+
+  // No rule leaves more nodes than `auto` would show, and none starts a pass if that's off.
+  claim if succeeds {
+    every rule.parse_lines(_, _) returned rules { rules.is_empty() or @is_within_threshold() }
+  }
+
+  claim if old @catalog.trigger.setting is :off { sift.run_pass never called }
+
   parsed = rule.parse_lines(text, @catalog.options)
   var passes = List<(Int, Pass)>()
   for done, (line, added) in parsed {
     invariant if @graph.pages.reads_back and old @is_sound() {
       @is_sound() and @keeps_references(old self) and @narrows(old @allowed(), parsed[..done])
     }
+
+    invariant done == 0 or @is_within_threshold()
 
     root = logic.constrain(edit @graph, @catalog.current, added)
     if root == node.forbidden { fail Refusal.no_model_left(line) }
@@ -185,6 +198,10 @@ pub fn Store.add_rules(edit self, text: Str) -> List<(Int, Pass)> {
   }
 
   passes
+}
+
+spec fn Store.is_within_threshold(self) -> Bool {
+  if @threshold() is some(shown) { @node_count() <= shown.next_pass_above }
 }
 
 spec fn Store.narrows(self, before: Meaning, rules: [(Int, rule.Rule)]) -> Bool {
@@ -262,6 +279,8 @@ pub fn Store.reorder(edit self, on_swap: fn(Str, Str, Int)) -> Pass {
 }
 
 fn Store.make_pass(edit self, commits: sift.Commits, on_swap: fn(sift.Swap)) -> Pass {
+  claim @catalog.trigger.mark == if succeeds { @node_count() } else { old @catalog.trigger.mark }
+
   nodes_before = @node_count()
   var swaps = 0
   nodes_after = sift.run_pass(edit @graph, commits, made => {
