@@ -209,6 +209,8 @@ fn combine(edit graph: Diagram, operator: Operator, left: NodeId, right: NodeId)
     match task {
       :expand(pair) => {
         answer = shortcut(operator, pair) else known.get(pair)
+
+        // A shortcut answers its pair just as a joined node would.
         proof if graph.pages.reads_back and is_ready {
           shortcuts_answer(graph.model, graph.levels, operator, was, pair)
         }
