@@ -28,7 +28,7 @@ None.
 - Parentheses may nest 499 deep.
 - A rule that leaves no model is refused, since no later rule could undo it.
 - `load` adds its rules one at a time, and each can walk the whole diagram. So a long chain of rules is
-  far quicker as one rule that joins them with `and`.
+  far quicker as one rule that joins them with `and`, though no pass is made inside that rule.
 - Only the effect of a rule is stored, and not its text. To take one back, restore an earlier reference.
 - Options can't be removed or renamed, and `save` refuses a name that's taken.
 - A reference ignores options that are declared after it, so its count never changes. Once it's
@@ -45,6 +45,9 @@ None.
   `auto N` fixes it at 1 to 1000000000, `auto on` goes back, and `auto off` stops these passes.
 - A completed pass sets the mark to the size that it leaves. A rule or other change that leaves the
   diagram smaller than the mark lowers it to that size, but `auto` keeps it.
+- That includes `save` and `declare`, which matters only after an interrupted `reorder`. A file with no
+  rules in it makes no pass, and keeps the mark.
+- The N of `auto N` has only digits, so `+5` and `1,000` exit with 2.
 - The store keeps the setting and the mark. In a new store, or an older program's, they're `on` and 0.
 - With `--trace`, `rule` and `load` print a line for each pass, once it's committed and the store is free.
 - Freed pages and node slots are used again, but the file never gets shorter. It can't pass 64 GiB.

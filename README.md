@@ -2,7 +2,7 @@
 
 A storage engine for the allowed combinations of a product's yes-or-no options. It keeps them on disk
 as a binary decision diagram, and can add rules, count the valid models exactly, list the choices that
-are still open, and shrink the diagram by reordering its questions.
+are still open, and shrink the diagram by reordering its questions, on request or as the rules come in.
 
 ## Try it
 
@@ -21,12 +21,13 @@ are still open, and shrink the diagram by reordering its questions.
 | `models STORE …` | What it does |
 |-|-|
 | `init OPTION...`, `declare OPTION...` | Makes a store in the folder STORE, or adds options to it |
-| `rule RULE...`, `load FILE` | Adds all of the rules or none. A file has one on each line, and `-` is standard input |
+| `rule RULE...`, `load FILE` | Adds all of the rules or none. A file has one on each line, and `-` is standard input. With `--trace` they print each pass that they made |
 | `count`, `choices` | Prints the number of valid models, or each option as `open`, `yes` or `no`. Both take `--with OPTION`, `--without OPTION` and `--at REFERENCE` |
 | `save NAME`, `restore NAME`, `drop NAME` | Keeps what's allowed now as a reference, goes back to one, or removes one |
 | `references`, `order` | Lists each reference's root node, or each level's option and node count |
 | `swap OPTION` | Swaps an option with the one that's asked next |
 | `reorder` | Makes one reordering pass, and with `--trace` prints each swap. Another pass may gain more |
+| `auto`, `auto on`, `auto off`, `auto N` | Prints or sets when adding a rule makes a pass |
 | `check` | Verifies every page, node, hash table and reference count |
 
 It exits with 1 if it refuses a request, 2 for a wrong command line, 3 if a file can't be read or
@@ -40,6 +41,27 @@ Rules are made of options, parentheses, `one_of(a, b, …)`, `at_most_one(a, b, 
 the tightest to the loosest: `not`, `and`, `or`, and then one of `requires`, `excludes` and `iff`.
 `#` begins a comment. A `one_of` or `at_most_one` is refused if the same option is an item of it twice,
 even in parentheses or after `not not`. A longer item, such as `a and b` or `not a`, may mention any option.
+
+## Shrinking as the rules come in
+
+You needn't guess a good order for the options. This catalog declares its accessories last, and loads in
+under a second:
+
+    tmp/main tmp/catalog init $(cat examples/catalog.options)
+    tmp/main tmp/catalog load --trace examples/catalog.rules  # line 32: 2,882 -> 389 nodes after ...
+    tmp/main tmp/catalog auto                                 # limit 2,000, next pass above 2,000
+
+After each rule, the diagram gets one pass if it has more nodes than the *limit*, and more than twice the
+*mark*. The nodes of references count too. No other command makes a pass unasked, and none is made in the
+middle of a rule, so **one huge rule can still blow up.**
+- The limit is a tenth of the square of the number of options, or 2,000 if that's more. `auto N` fixes it
+  at 1 to 1000000000, and `auto on` goes back. Use `auto off` to keep an order that you made by `swap`.
+- The mark is the size that the last completed pass left, or the smallest that a change has left since.
+- These passes are part of the command's one change, so a refused rule undoes them too. `--trace` prints
+  them only once that's committed and the store is free.
+
+A store from before `auto` has the default limit and a mark of 0. Once this program has changed it, the
+older one can't read it, and calls it damaged.
 
 ## Don't delete the log
 
@@ -62,8 +84,9 @@ refused without its log. Only `check` looks for that.
   a placeholder there until it has copied the others, so that page alone says whether the log is needed.
 - **Nodes** (node, unique_table, diagram). A node's id is its position in the file. Each option has a
   hash table in pages, through which identical nodes are shared. A node goes with its last reference.
-- **Reordering** (swap, sift). A swap rewrites nodes where they are, so a reference's root keeps its
-  id and its meaning. A pass moves each option up and down, with a commit for each swap.
+- **Reordering** (swap, sift, auto). A swap rewrites nodes where they are, so a reference's root keeps its
+  id and its meaning. A pass moves each option up and down. `reorder` commits each swap, and a
+  pass that follows a rule commits none.
 - **The rest.** rule and logic turn text into nodes, query counts and lists, audit is `check`, and
   store is the engine's interface, which main drives.
 - **Proofs.** model describes the diagram for the claims, and src/proofs has their lemmas. Neither runs.
@@ -71,12 +94,13 @@ refused without its log. Only `check` looks for that.
 `--cache-pages N` bounds the page cache, which is 64 MiB by default. Beyond that, a command takes
 working memory in proportion to the nodes that it visits. On one machine, 1.6 million nodes took 3 s
 and 156 MB to build and 0.5 s to count, and a pass took 1.2 million nodes down to 57 in 33 s. A pass
-over n options makes up to about 2n² swaps and syncs each, so it's slow on a disk that syncs slowly.
+over n options makes up to about 2n² swaps. `reorder` syncs each, so it's slow on a disk that syncs slowly.
 
 ## What's proved, and what isn't
 
 A store is *sound* if no two nodes are duplicates, every node is in order, in use and in its hash
-table, and every reference count is just the number of branches and roots that lead to its node.
+table, every reference count is just the number of branches and roots that lead to its node, and the
+running count of nodes is right.
 
 Proved of the diagram, for each command that succeeds on a sound store:
 - It leaves the store sound, and a new store is sound. So is the diagram at each commit of a pass, even
@@ -84,7 +108,10 @@ Proved of the diagram, for each command that succeeds on a sound store:
 - A swap or a pass doesn't change which combinations the current rules or any reference allow. No
   command changes what a reference allows, and only adding rules and `restore` change the current rules.
 - Adding rules leaves just the combinations that were allowed before and follow every one of them, as
-  they were parsed.
+  they were parsed. That's so whatever `auto` is set to, and whichever passes are made.
+- Unless `auto` is off, adding a rule leaves no more nodes than the limit or twice the mark, whichever is
+  more. If it's off, no pass is made. Only `rule`, `load` and `reorder` ever make one.
+- A completed pass sets the mark to the size that it leaves, and only `auto` changes the setting.
 - `count` gives the exact number of allowed combinations that fit `--at`, `--with` and `--without`.
   That doesn't depend on the order of the options, so reordering can't change it.
 - `choices` finds that an option can be had, or done without, just when some valid model does so.
@@ -98,15 +125,17 @@ fails: a hash table refuses a duplicate or a missing entry as damage, which is c
 and it's only tested that a sound store never comes to that.
 
 Proved of the files:
-- A change succeeds, and a pass goes on from a swap, only after a commit to the log, with a write and
+- A change succeeds, and `reorder` goes on from a swap, only after a commit to the log, with a write and
   then a sync. That the commit holds all of the change is only tested.
 - A checkpoint removes the log only after a sync that follows all of its writes. The run never uses
   that log again, even if the removal fails.
 - A checkpoint changes no later page until it has written a placeholder over the first and synced it,
   unless it empties the whole file. It writes the first page only when all its earlier writes are synced.
   That a store with a placeholder and no log is refused is only tested.
-- A pass commits each swap by itself, and after each one its log's commits take no more pages than
+- `reorder` commits each swap by itself, and after each one its log's commits take no more pages than
   the cache has. It empties the log only after that swap's commit.
+- Adding rules, with all of its passes, neither commits nor empties the log before the command's one
+  commit. `--trace` prints those passes only after that commit.
 - Opening a store takes its lock before it looks at the log, and a reader never runs recovery.
 - In an open store, a reference keeps its root's id until that reference is dropped.
 - A node or a hash table's entry decodes as it was encoded, and encoding it changes no other part of
@@ -118,22 +147,25 @@ Checked on every call, with a proof that it can't succeed otherwise:
 
 Only tested:
 - A pass tries other arrangements, and finds smaller ones.
+- The default limit, the lowering of the mark, that a rule gets a pass only when one is due, and that the
+  same rules are accepted whatever the setting. A plain model checks the size, the mark and the limit
+  after each command, and a load is compared with the same rules and `reorder` by hand.
 - What the diagram's proofs take on trust: the page cache, the allocation of pages and slots, and saving
-  and loading the names and levels. The cache is compared with a plain map.
+  and loading the names, levels, setting and mark. The cache is compared with a plain map.
 - Parsing the command line and the rules, and printing the answers. Whole commands are compared with
   truth tables of 6 and of 20 options.
 - A list that repeats an option is refused, and a refused rule or file changes nothing.
 - Declaring more options leaves a reference's count and choices as they were.
 - After a kill, a power cut or a disk error, each change is whole or absent, and the store is sound.
-  - Each kind of change meets simulated faults on a small store. `declare`, `rule`, `save`, `drop` and
-    `swap` also meet a sample of them on one whose names, levels and hash tables span pages, and
-    `reorder` on one whose names and hash tables do.
-  - A small pass meets a power cut and a disk error at every write, including those of its
+  - Each kind of change meets simulated faults on a small store, and so do rules that start a pass.
+    `declare`, `rule`, `save`, `drop` and `swap` also meet a sample of them on one whose names, levels
+    and hash tables span pages, and `reorder` on one whose names and hash tables do.
+  - A small `reorder` meets a power cut and a disk error at every write, including those of its
     checkpoints, and loses no swap that it reported.
   - Commits and checkpoints meet a disk error at every write, and then another, or a power cut, at
     every later one.
-  - A script kills the real program in passes and in each kind of change but `init`. It fails unless
-    enough of its kills land while there's a log.
+  - A script kills the real program in passes of both kinds, and in each kind of change but `init`. It
+    fails unless enough of its kills land while there's a log.
 - Pages that have lost their log are all of one version, or else are refused, and work again with it.
   That's tried after a disk error or a power cut at every write of a change and then of its recovery,
   with every command after a simulated kill at each file operation, and on the real program.
