@@ -110,7 +110,7 @@ Proved of the diagram, for each command that succeeds on a sound store:
 - Adding rules leaves just the combinations that were allowed before and follow every one of them, as
   they were parsed. That's so whatever `auto` is set to, and whichever passes are made.
 - Unless `auto` is off, adding a rule leaves no more nodes than the limit or twice the mark, whichever is
-  more. If it's off, no pass is made. Only `rule`, `load` and `reorder` ever make one.
+  more. If it's off, no pass is made. That the other commands make none unasked is only tested.
 - A completed pass sets the mark to the size that it leaves, and only `auto` changes the setting.
 - `count` gives the exact number of allowed combinations that fit `--at`, `--with` and `--without`.
   That doesn't depend on the order of the options, so reordering can't change it.

@@ -128,8 +128,7 @@ fn make_swap(edit graph: Diagram, level: Size, commits: Commits) -> Swap {
   claim before Diagram.commit(committed) { committed.preserves(old graph) }
   claim if commits is :left_to_caller { commits_nothing() }
 
-  // However many swaps are committed, the log never holds more than a cache's worth of pages and
-  // one.
+  // With a commit for each, the log holds no more than a cache's worth of pages and one swap.
   claim if succeeds and commits is :each_swap {
     Diagram.commit returned _ and graph.pages.has_short_log()
   }
