@@ -1,7 +1,10 @@
 # Notes
 
 ## Open questions
-None.
+- Should a rename reach the references that were saved before it? The ticket says that `choices`, `--with`
+  and `--without` use NEW from then on, but rule 2 says that a reference's answers never change. Once two
+  names were exchanged, `count --at spring --with a` would give another number. So rule 2 is kept, and
+  `--at` uses the names that the reference was saved with. To change that, rule 2 needs an exception.
 
 ## What must always hold
 1. Reordering never changes which combinations are allowed, or their exact count.
@@ -19,6 +22,9 @@ None.
     all as it would have left them. Only `reorder` may stop between the two, with the mark as it was.
 11. Unless `auto` is off, adding rules never leaves more nodes than the "next pass above" that `auto`
     then prints.
+12. A rename leaves the current rules allowing the same models, with NEW in place of OLD.
+13. No two options ever have the same name.
+14. After a kill or a disk error, a rename has happened wholly or not at all.
 
 ## Other rules
 - A name has ASCII letters, digits, `_`, `.` and `-`. It can't begin with `-`, or be a word of the rules.
@@ -30,7 +36,12 @@ None.
 - `load` adds its rules one at a time, and each can walk the whole diagram. So a long chain of rules is
   far quicker as one rule that joins them with `and`, though no pass is made inside that rule.
 - Only the effect of a rule is stored, and not its text. To take one back, restore an earlier reference.
-- Options can't be removed or renamed, and `save` refuses a name that's taken.
+- Options can't be removed, and `save` refuses a name that's taken.
+- A renamed option keeps its rules, its place in `choices` and its level, and its old name is free again.
+- `rename` refuses an unknown OLD, and then a NEW that can't be a name or is taken, even by OLD. As with
+  `declare`, a word such as `-x` is an unknown flag and exits with 2, unless it follows `--`.
+- With `--at`, options have just the names that they had when the reference was saved. A later name is
+  refused, since another rename could change its answer. `restore` brings back rules, and not names.
 - A reference ignores options that are declared after it, so its count never changes. Once it's
   restored, those options are free.
 - If no model fits `--with` and `--without`, `count` prints 0 and `choices` exits with 1. Both refuse
@@ -45,8 +56,8 @@ None.
   `auto N` fixes it at 1 to 1000000000, `auto on` goes back, and `auto off` stops these passes.
 - A completed pass sets the mark to the size that it leaves. A rule or other change that leaves the
   diagram smaller than the mark lowers it to that size, but `auto` keeps it.
-- That includes `save` and `declare`, which matters only after an interrupted `reorder`. A file with no
-  rules in it makes no pass, and keeps the mark.
+- That includes `save`, `declare` and `rename`, which matters only after an interrupted `reorder`. A file
+  with no rules in it makes no pass, and keeps the mark.
 - The N of `auto N` has only digits, so `+5` and `1,000` exit with 2.
 - The store keeps the setting and the mark. In a new store, or an older program's, they're `on` and 0.
 - With `--trace`, `rule` and `load` print a line for each pass, once it's committed and the store is free.
