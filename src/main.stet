@@ -37,8 +37,9 @@ data Arguments {
 Arguments is cli.Cli { folder as "STORE", command as "COMMAND" }
 
 type Command =
-  | init(options: List<Text>)  // make a store with these yes-or-no options
-  | declare(options: Names)    // add more options
+  | init(options: List<Text>)     // make a store with these yes-or-no options
+  | declare(options: Names)       // add more options
+  | rename(old: Text, new: Text)  // give an option another name
   // add rules, as in 'turbo requires disc_brakes and not market_eu'
   | rule(rules: Rules, Adding)
   | load(file: cli.FileOrDash, Adding)  // add the rule on each line of a file
@@ -121,6 +122,7 @@ fn run(target: Target, command: Command) {
   match command {
     :init(options) => target.change(:creating, (edit engine) => engine.declare(options))
     :declare(options) => target.change((edit engine) => engine.declare(options))
+    :rename(old_name, new_name) => target.change((edit engine) => engine.rename(old_name, new_name))
     :rule(rules, options) => add_rules(target, rules.join("\n"), options)
     :load(file, options) => {
       // Outside a comment, a rule is all ASCII, so the parser refuses any byte that this replaces.

@@ -513,7 +513,9 @@ test "only a rule starts a pass, and the nodes of references count" with scenari
     _ = models("save empty")
     _ = models("load pairs")
     _ = models("save pairs")
-    for command in ["auto 8", "restore empty", "declare bell", "save again", "drop again"] {
+    for command in [
+      "auto 8", "restore empty", "declare bell", "save again", "drop again", "rename a1 c1",
+    ] {
       _ = models(command)
       expect models("check").starts_with("ok: 45 nodes")
     }
@@ -561,4 +563,83 @@ test "whatever fails, rules and their passes are committed wholly or not at all"
 test "rules that start passes take turns with other commands" with scenarios {
   second = each("s auto off", "s auto", "s order", "s rule --trace 'a1 iff b4'")
   with_pairs(8, () => check_concurrent("s load --trace pairs", second, reads: reads))
+}
+
+test "a renamed option keeps its rules, and its old name is free" with scenarios {
+  scenarios.run(main, autostart: false, () => {
+    expect models("init battery_small battery_large motor_250w motor_750w") == ""
+    given = [
+      "one_of(battery_small, battery_large)",
+      "one_of(motor_250w, motor_750w)",
+      "motor_750w requires battery_large",
+    ]
+
+    expect models("rule '{given.join("' '")}'") == ""
+    expect models("rename battery_large battery_medium") == ""
+    expect models("choices --with motor_750w")
+      == "battery_small no\nbattery_medium yes\nmotor_250w no\nmotor_750w yes\n"
+    expect run_command("s rule 'not battery_large'")
+      == refusal("line 1, column 5: no option is named battery_large")
+    expect run_command("s rename battery_medium battery_small")
+      == refusal("there's already an option named battery_small")
+    expect models("declare battery_large") == ""
+    expect models("order")
+      == "battery_small 1\nbattery_medium 2\nmotor_250w 2\nmotor_750w 2\nbattery_large 0\n"
+    expect models("count") == "6\n"
+  })
+}
+
+test "every command knows a renamed option by just its new name" with scenarios {
+  with_scooters(() => {
+    _ = models("swap small")
+    _ = models("rename small tiny")
+    expect models("order") == "eu 1\ntiny 2\nbrakes 1\nlarge 2\n"
+    expect models("choices --with eu") == "tiny yes\neu yes\nbrakes open\nlarge no\n"
+    expect models("count --with tiny") == "4\n" and models("count --without tiny") == "1\n"
+    for command in ["count --with small", "choices --without small", "swap small"] {
+      expect run_command("s {command}") == refusal("no option is named small")
+    }
+
+    _ = models("swap tiny")
+    traced = models("reorder --trace")
+    expect traced.contains("tiny above ") and not traced.contains("small")
+    _ = models("rule 'not tiny'")
+    expect models("count") == "1\n"
+  })
+}
+
+test "three renames exchange two names" with scenarios {
+  with_scooters(() => {
+    for names in ["small spare", "large small", "spare large"] { _ = models("rename {names}") }
+    expect models("choices --with eu") == "large yes\neu yes\nbrakes open\nsmall no\n"
+  })
+}
+
+test "a refused rename gives the name at fault, and changes nothing" with scenarios {
+  with_scooters(() => {
+    before = file_bytes("s/pages")
+    for new_name in ["us", "eu", "uk", "not"] {
+      expect run_command("s rename us {new_name}") == refusal("no option is named us")
+    }
+
+    for taken in ["small", "eu"] {
+      expect run_command("s rename eu {taken}")
+        == refusal("there's already an option named {taken}")
+    }
+
+    for bad in ["not", "one_of", "", "a b", "a,b", "é", "-x"] {
+      outcome = run_command("s rename -- eu '{bad}'")
+      expect outcome.exit_code == 1 and outcome.stderr.contains("\"{bad}\" can't be a name")
+      expect outcome == run_command("s declare -- '{bad}'")
+    }
+
+    for wrong in ["", "eu", "eu us uk", "eu -x"] {
+      outcome = run_command("s rename {wrong}")
+      expect (outcome.exit_code, outcome.stdout) == (2, "")
+    }
+
+    expect run_command("t rename eu us") == refusal("there's no store in t")
+    expect file_bytes("s/pages") == before and read_file_bytes("s/log") is none
+    expect run_command("--help").stdout.contains("\n  rename OLD NEW ")
+  })
 }

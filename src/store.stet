@@ -152,12 +152,29 @@ pub fn Store.set_auto(edit self, setting: Setting) { @catalog.trigger.setting = 
 
 pub fn Store.declare(edit self, names: [Text]) {
   for name in names {
-    if not rule.is_name(name) { fail Refusal.bad_name(name) }
-    if @catalog.options.has(name) { fail Refusal.option_exists(name) }
+    @check_new_name(name)
     @catalog.options[name] = @graph.add_option()
   }
 
   @lower_mark()
+}
+
+// The diagram knows an option only by its id, so no node changes.
+pub fn Store.rename(edit self, old_name: Str, new_name: Str) {
+  renamed = @option_named(@current(), old_name)
+  @check_new_name(new_name)
+
+  // The map is built again, since its entries have to stay in the order of their ids.
+  @catalog.options = Map.of(@catalog.options.entry_list(), entry => {
+    (if entry.value == renamed { Text(new_name) } else { entry.key }, entry.value)
+  })
+
+  @lower_mark()
+}
+
+fn Store.check_new_name(self, name: Str) {
+  if not rule.is_name(name) { fail Refusal.bad_name(name) }
+  if @catalog.options.has(name) { fail Refusal.option_exists(name) }
 }
 
 // Adds the rule on each line. Returns the passes that it made, each with the line that it followed.

@@ -280,7 +280,12 @@ test "an interrupted reorder and auto keep the mark, and the next change lowers 
   engine = open("store", :writing, 8)
   engine.set_auto(:fixed(1))
   expect engine.node_count() == 6 and engine.catalog.trigger.mark == 9
-  if each(false, true) { engine.declare(["e"]) } else { engine.save("spring") }
+  match each("declare", "save", "rename") {
+    "declare" => engine.declare(["e"])
+    "save" => engine.save("spring")
+    else => engine.rename("a", "e")
+  }
+
   expect engine.catalog.trigger.mark == 6
 }
 
