@@ -643,3 +643,46 @@ test "a refused rename gives the name at fault, and changes nothing" with scenar
     expect run_command("--help").stdout.contains("\n  rename OLD NEW ")
   })
 }
+
+test "a reference keeps its answers when two names are exchanged" with scenarios {
+  with_scooters(() => {
+    _ = models("save spring")
+    questions = ["choices", "choices --with large", "count --with small", "count --without small"]
+    answers = questions.map(question => models("{question} --at spring"))
+    for names in ["small spare", "large small", "spare large"] {
+      _ = models("rename {names}")
+      expect questions.map(question => models("{question} --at spring")) == answers
+    }
+
+    expect models("count --with small") == "1\n" and answers[2] == "4\n"
+  })
+}
+
+test "each reference has just the names that it was saved with" with scenarios {
+  with_scooters(() => {
+    for command in [
+      "save spring",
+      "rename large medium",
+      "declare large",
+      "save fall",
+      "rename medium big",
+      "rename large huge",
+    ] {
+      _ = models(command)
+    }
+
+    expect models("choices --at spring --with large") == "small no\neu no\nbrakes yes\nlarge yes\n"
+    expect models("choices --at fall --with medium --without large")
+      == "small no\neu no\nbrakes yes\nmedium yes\nlarge no\n"
+    expect run_command("s count --at spring --with big")
+      == refusal("big was named large when that reference was saved")
+    expect run_command("s choices --at fall --without big")
+      == refusal("big was named medium when that reference was saved")
+    expect run_command("s count --at spring --with medium") == refusal("no option is named medium")
+    expect run_command("s count --at spring --with huge")
+      == refusal("huge was declared after that reference was saved")
+
+    _ = models("restore spring")
+    expect models("choices --with big") == "small no\neu no\nbrakes yes\nbig yes\nhuge open\n"
+  })
+}

@@ -28,7 +28,12 @@ data Catalog {
 }
 
 // A root as it was once saved. It covers only the options that had been declared by then.
-data Reference { root: NodeId, option_count: Size }
+data Reference {
+  root: NodeId,
+  option_count: Size,
+  // The name that an option had then, for each that has been renamed since.
+  former_names: Map<OptionId, Text> = Map(),
+}
 
 Catalog is Bytes { is_saved = true }
 
@@ -87,6 +92,7 @@ pub type Refusal =
   | option_exists(Text)
   | unknown_option(Text)
   | later_option(Text)
+  | later_name(name: Text, former: Text)
   | reference_exists(Text)
   | unknown_reference(Text)
   | picked_both_ways(Text)
@@ -101,6 +107,7 @@ pub Refusal is Shown {
       :option_exists(name) => "there's already an option named {name}"
       :unknown_option(name) => "no option is named {name}"
       :later_option(name) => "{name} was declared after that reference was saved"
+      :later_name(name, former) => "{name} was named {former} when that reference was saved"
       :reference_exists(name) => "there's already a reference named {name}"
       :unknown_reference(name) => "no reference is named {name}"
       :picked_both_ways(name) => "a model can't be both with and without {name}"
@@ -163,6 +170,13 @@ pub fn Store.declare(edit self, names: [Text]) {
 pub fn Store.rename(edit self, old_name: Str, new_name: Str) {
   renamed = @option_named(@current(), old_name)
   @check_new_name(new_name)
+
+  // A reference's answers never change, so it keeps the name that it was saved with.
+  for _, edit saved in @catalog.references {
+    if renamed < saved.option_count and not saved.former_names.has(renamed) {
+      saved.former_names[renamed] = old_name
+    }
+  }
 
   // The map is built again, since its entries have to stay in the order of their ids.
   @catalog.options = Map.of(@catalog.options.entry_list(), entry => {
@@ -340,7 +354,9 @@ pub fn Store.choices(edit self, selection: Selection) -> List<(Text, Choice)>? {
   subject = @subject_of(selection)
   picks = @picks(subject, selection)
   found = try query.choices(edit @graph, subject.root, picks)
-  var named = @catalog.options.map((name, option) => (Text(name), found[option]))
+  var named = @catalog.options.map(
+    (name, option) => (Text(subject.former_names.get(option) else name), found[option])
+  )
   named.truncate(subject.option_count)
   named
 }
@@ -429,7 +445,12 @@ spec fn Store.names_option(self, names: [Text], option: Int) -> Bool {
 }
 
 fn Store.option_named(self, subject: Reference, name: Str) -> OptionId {
+  for option, former in subject.former_names {
+    if former == name { return option }
+  }
+
   option = @catalog.options.get(name) else fail Refusal.unknown_option(name)
   if option >= subject.option_count { fail Refusal.later_option(name) }
+  if subject.former_names.get(option) is some(former) { fail Refusal.later_name(name, former) }
   option
 }

@@ -305,6 +305,33 @@ test "a store from before there was a mark has the default limit, and a mark of 
   expect engine.count(Selection { reference: "spring" }) == Nat.from_u64(4)
 }
 
+test "a store from before there was rename can be renamed in, and its reference keeps its names" {
+  var engine = open("store", :creating, 8)
+  engine.declare(["a", "b", "c"])
+
+  // What that program saved after `init a b`, `save spring`, `declare c` and `auto 7`.
+  saved = codec.from_hex(
+    "844247bf628d83599482da23d1c800c10ce80701664161004162014163026246737072696e6782b82e45600102"
+  ) else panic("it's hex")
+  blob.save(edit engine.graph.pages, catalog_page, saved)
+  engine.graph.commit()
+  engine.close()
+
+  engine = open("store", :writing, 8)
+  engine.rename("a", "z")
+  engine.commit()
+  engine.close()
+
+  engine = open("store", :reading, 8)
+  expect engine.listed_names(none) == ["z", "b", "c"]
+  expect engine.listed_names("spring") == ["a", "b"] and engine.threshold()?.limit == 7
+}
+
+fn Store.listed_names(edit self, reference: Text?) -> List<Text> {
+  choices = @choices(Selection { reference }) else panic("a store always has a valid model")
+  choices.map(((name, _)) => Text(name))
+}
+
 fn new_store(folder: Path, setting: Setting) -> Store {
   var engine = open(folder, :creating, 8)
   engine.declare(Letter.all.map(letter => Text(letter.name)))
