@@ -132,12 +132,14 @@ const reads: List<Text> = [
   "s references",
   "s count",
   "s count --at spring",
+  "s choices --at spring",
   "s auto",
 ]
 
 // The small caches make a transaction reach the log before it's committed.
 table Change | arguments: Str {
   declare    | "s declare bell horn"
+  rename     | "s --cache-pages 1 rename small tiny"
   rule       | "s --cache-pages 2 rule 'eu iff brakes' small"
   save       | "s save summer"
   restore    | "s restore spring"
@@ -171,6 +173,9 @@ test "two commands at once act as if one ran after the other" with scenarios {
     (Change.drop.arguments, "s check"),
     ("s --cache-pages 1 count", "s reorder"),
     ("t init a", "t init a b"),
+    (Change.rename.arguments, "s rename large tiny"),
+    (Change.rename.arguments, "s declare tiny"),
+    (Change.rename.arguments, Change.rule.arguments),
   )
   with_saved_scooters(() => check_concurrent(first, second, reads: reads + ["t count"]))
 }
@@ -237,6 +242,7 @@ test "whatever fails, a change that spans pages is made wholly or not at all" wi
     "s --cache-pages 8 rule a0",
     "s drop {long_name}",
     "s save {long_name}2",
+    "s rename a0 {long_name}",
     "s declare {numbered("y", 1020)}",
   )
   with_wide_store(1020, () => check_all_or_nothing(command, reads: [
@@ -356,7 +362,7 @@ test "a store that loses its log just after its first page changes gives no coun
 const every_command: List<Text> = [
   "init a", "declare horn", "rule small", "load rules", "count", "choices", "save fall",
   "restore spring", "drop spring", "references", "order", "swap eu", "reorder --trace", "check",
-  "auto", "auto off",
+  "auto", "auto off", "rename eu us",
 ]
 
 test "wherever a change is killed, no command uses half-updated pages that have no log"

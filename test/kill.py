@@ -25,7 +25,8 @@ def answers():
 
 
 def state():
-    return [models(command) for command in ["check", "order", "count", "references", "auto"]]
+    commands = ["check", "order", "count", "references", "auto", "choices --at matched"]
+    return [models(*command.split()) for command in commands]
 
 
 def reset():
@@ -112,6 +113,7 @@ kill_change("restore", "matched")
 kill_change("drop", "narrow")
 kill_change("save", "n" * 100_000)
 kill_change("declare", *[f"extra_option_{i}" for i in range(5000)])
+kill_change("rename", "a0", "n" * 100_000)
 kill_change("auto", "1")
 
 # From here on a rule starts a pass, and `auto` shows the mark.

@@ -28,4 +28,8 @@ echo "one_of($(seq -s, -f o%g 10000))" > rules
 expect '' deep load rules
 expect 10000 deep count
 expect '*o9999 no?o10000 yes' deep choices --with o10000
+expect '' deep save spring
+expect '' deep rename o10000 last
+expect '*o9999 no?last yes' deep choices --with last
+expect '*o9999 no?o10000 yes' deep choices --at spring --with o10000
 expect 'ok: 19,999 nodes *' deep check
