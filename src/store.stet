@@ -38,10 +38,13 @@ data Reference {
 Catalog is Bytes { is_saved = true }
 
 pub type Store { graph: Diagram, catalog: Catalog }
-  // Only `drop` removes a reference, and nothing else gives one another root.
-  claim every method except [drop] {
+  // Only `drop` removes a reference, and only `rename` changes one.
+  claim every method except [drop, rename] {
     every name, saved in old @catalog.references { @catalog.references.get(name) == saved }
   }
+  // Even then it keeps its root, its options and its names for them.
+  claim every method except [drop] { @catalog.keeps_saved(old @catalog) }
+  claim every method except [declare, rename] { identical(@catalog.options, old @catalog.options) }
   claim every method except [verify] {
     if succeeds and @graph.pages.reads_back { old @graph.pages.reads_back }
   }
@@ -66,8 +69,54 @@ spec fn Store.is_sound(self) -> Bool {
       @graph.model.held(id) == share(id, @catalog.current) + saved_shares(@catalog.references, id)
     })
     and @catalog.options.size == @graph.levels.size
-    and (every _, saved in @catalog.references { saved.option_count <= @catalog.options.size })
-    and every index, entry in @catalog.options.entry_list() { entry.value == index }
+    and @catalog.has_sound_names()
+}
+
+spec fn Catalog.has_sound_names(self) -> Bool {
+  is_numbered(@options) and every _, saved in @references { saved.has_sound_names(@options) }
+}
+
+// Each option has one name, and a map has no name twice.
+spec fn is_numbered(options: Map<Text, OptionId>) -> Bool {
+  every index, entry in options.entry_list() { entry.value == index }
+}
+
+// What a reference calls an option, given the names that the options have now.
+spec fn Reference.name_of(self, options: Map<Text, OptionId>, option: Int) -> Text? {
+  if option >= @option_count { return none }
+  if OptionId.of(option) is some(id) and @former_names.get(id) is some(former) { return former }
+  options.entry_list().get(option)?.key
+}
+
+// It has a different name for each of its options, and none for any other.
+spec fn Reference.has_sound_names(self, options: Map<Text, OptionId>) -> Bool {
+  @option_count <= options.size
+    and (every option, _ in @former_names { option < @option_count })
+    and every second in 0..@option_count {
+      every first in 0..second { @name_of(options, first) != @name_of(options, second) }
+    }
+}
+
+spec fn Catalog.keeps_saved(self, was: Catalog) -> Bool {
+  every name, saved in was.references {
+    @references.get(name) is some(kept)
+      and kept.root == saved.root
+      and kept.option_count == saved.option_count
+      and if is_numbered(was.options) and saved.option_count <= was.options.size {
+        every option in 0..saved.option_count {
+          kept.name_of(@options, option) == saved.name_of(was.options, option)
+        }
+      }
+  }
+}
+
+proof fn keeping_names(now: Catalog, was: Catalog) {
+  require was.has_sound_names(), now.keeps_saved(was), now.options.size == was.options.size
+  require every name, kept in now.references {
+    was.references.has(name) and every option, _ in kept.former_names { option < kept.option_count }
+  }
+
+  claim every _, kept in now.references { kept.has_sound_names(now.options) }
 }
 
 spec fn saved_shares(references: Map<Text, Reference>, id: NodeId) -> Int {
@@ -168,11 +217,43 @@ pub fn Store.declare(edit self, names: [Text]) {
 
 // The diagram knows an option only by its id, so no node changes.
 pub fn Store.rename(edit self, old_name: Str, new_name: Str) {
+  spec was = old @catalog.options
+  claim identical(@graph, old @graph) and @catalog.current == old @catalog.current
+  claim if fails { identical(self, old self) }
+  claim if is_numbered(was) {
+    succeeds == (was.has(old_name) and rule.is_name(new_name) and not was.has(new_name))
+  }
+
+  // Each option keeps its id and its place, and only the one has another name.
+  claim if succeeds and is_numbered(was) {
+    @catalog.options.size == was.size and every option, entry in @catalog.options.entry_list() {
+      name = was.entry_list()[option].key
+      entry.value == option and entry.key == if name == old_name { new_name } else { name }
+    }
+  }
+
   renamed = @option_named(@current(), old_name)
   @check_new_name(new_name)
 
   // A reference's answers never change, so it keeps the name that it was saved with.
   for _, edit saved in @catalog.references {
+    invariant every name, before in old @catalog.references {
+      @catalog.references.get(name) is some(now)
+        and now.root == before.root
+        and now.option_count == before.option_count
+        and every option: OptionId {
+          now.former_names.get(option)
+            == if option == renamed
+                and option < before.option_count
+                and not _rest.has(name)
+                and not before.former_names.has(option) {
+                  some(Text(old_name))
+                } else {
+                  before.former_names.get(option)
+                }
+        }
+    }
+
     if renamed < saved.option_count and not saved.former_names.has(renamed) {
       saved.former_names[renamed] = old_name
     }
@@ -183,6 +264,7 @@ pub fn Store.rename(edit self, old_name: Str, new_name: Str) {
     (if entry.value == renamed { Text(new_name) } else { entry.key }, entry.value)
   })
 
+  proof if (old @catalog).has_sound_names() { keeping_names(@catalog, old @catalog) }
   @lower_mark()
 }
 
@@ -343,7 +425,7 @@ pub fn Store.choices(edit self, selection: Selection) -> List<(Text, Choice)>? {
       (result is not none) == query.has_model(meaning, picks)
         and if result is some(listed) {
           listed.size == subject.option_count and every option, item in listed {
-            @catalog.options.get(item.0) == option
+            subject.name_of(@catalog.options, option) == item.0
               and item.1.can_have == query.is_possible(meaning, picks, option, true)
               and item.1.can_lack == query.is_possible(meaning, picks, option, false)
           }
@@ -385,7 +467,9 @@ fn Store.subject_of(self, selection: Selection) -> Reference {
     if selection.reference is some(name) {
       @catalog.references.get(name) == result
     } else {
-      result.root == @catalog.current and result.option_count == @catalog.options.size
+      result.root == @catalog.current
+        and result.option_count == @catalog.options.size
+        and result.former_names.is_empty()
     }
   }
 
@@ -393,18 +477,23 @@ fn Store.subject_of(self, selection: Selection) -> Reference {
 }
 
 fn Store.picks(self, subject: Reference, selection: Selection) -> List<Bool?> {
+  spec is_named = is_numbered(@catalog.options) and subject.has_sound_names(@catalog.options)
   claim if succeeds {
     result.size == max(subject.option_count, @catalog.options.size)
-      and every option, pick in result {
-        pick
-          == if @names_option(selection.having, option) {
-            some(true)
-          } else if @names_option(selection.lacking, option) or option >= subject.option_count {
-            some(false)
-          } else {
-            none
-          }
-      }
+  }
+
+  claim if succeeds and is_named {
+    every option, pick in result {
+      pick
+        == if @names_option(subject, selection.having, option) {
+          some(true)
+        } else if @names_option(subject, selection.lacking, option)
+            or option >= subject.option_count {
+              some(false)
+            } else {
+              none
+            }
+    }
   }
 
   var picks = List<Bool?>.filled(subject.option_count, none)
@@ -413,9 +502,15 @@ fn Store.picks(self, subject: Reference, selection: Selection) -> List<Bool?> {
   picks.grow_to(@catalog.options.size, false)
   spec blank = picks
   for done, name in selection.having {
-    invariant every option, pick in picks {
-      pick
-        == if @names_option(selection.having[..done], option) { some(true) } else { blank[option] }
+    invariant if is_named {
+      every option, pick in picks {
+        pick
+          == if @names_option(subject, selection.having[..done], option) {
+            some(true)
+          } else {
+            blank[option]
+          }
+      }
     }
 
     picks[@option_named(subject, name)] = true
@@ -423,13 +518,16 @@ fn Store.picks(self, subject: Reference, selection: Selection) -> List<Bool?> {
 
   spec having = picks
   for done, name in selection.lacking {
-    invariant every option, pick in picks {
-      pick
-        == if having[option] != true and @names_option(selection.lacking[..done], option) {
-          some(false)
-        } else {
-          having[option]
-        }
+    invariant if is_named {
+      every option, pick in picks {
+        pick
+          == if having[option] != true
+              and @names_option(subject, selection.lacking[..done], option) {
+                some(false)
+              } else {
+                having[option]
+              }
+      }
     }
 
     option = @option_named(subject, name)
@@ -440,11 +538,17 @@ fn Store.picks(self, subject: Reference, selection: Selection) -> List<Bool?> {
   picks
 }
 
-spec fn Store.names_option(self, names: [Text], option: Int) -> Bool {
-  any name in names { @catalog.options.get(name) is some(id) and id == option }
+spec fn Store.names_option(self, subject: Reference, names: [Text], option: Int) -> Bool {
+  any name in names { subject.name_of(@catalog.options, option) == name }
 }
 
 fn Store.option_named(self, subject: Reference, name: Str) -> OptionId {
+  claim if is_numbered(@catalog.options) and subject.has_sound_names(@catalog.options) {
+    every option: Int {
+      (succeeds and result == option) == (subject.name_of(@catalog.options, option) == name)
+    }
+  }
+
   for option, former in subject.former_names {
     if former == name { return option }
   }
