@@ -21,6 +21,7 @@ are still open, and shrink the diagram by reordering its questions, on request o
 | `models STORE …` | What it does |
 |-|-|
 | `init OPTION...`, `declare OPTION...` | Makes a store in the folder STORE, or adds options to it |
+| `rename OLD NEW` | Gives an option another name. It keeps its rules and its level, and OLD is free to be used again |
 | `rule RULE...`, `load FILE` | Adds all of the rules or none. A file has one on each line, and `-` is standard input. With `--trace` they print each pass that they made |
 | `count`, `choices` | Prints the number of valid models, or each option as `open`, `yes` or `no`. Both take `--with OPTION`, `--without OPTION` and `--at REFERENCE` |
 | `save NAME`, `restore NAME`, `drop NAME` | Keeps what's allowed now as a reference, goes back to one, or removes one |
@@ -41,6 +42,19 @@ Rules are made of options, parentheses, `one_of(a, b, …)`, `at_most_one(a, b, 
 the tightest to the loosest: `not`, `and`, `or`, and then one of `requires`, `excludes` and `iff`.
 `#` begins a comment. A `one_of` or `at_most_one` is refused if the same option is an item of it twice,
 even in parentheses or after `not not`. A longer item, such as `a and b` or `not a`, may mention any option.
+
+## Renaming an option
+
+    tmp/main tmp/scooters rename motor_750w motor_strong
+    tmp/main tmp/scooters count --with motor_strong
+    tmp/main tmp/scooters count --at spring --with motor_750w
+
+A reference's answers never change, so **`--at` uses the names that the reference was saved with,** both in
+`--with` and `--without` and in what `choices` prints. It refuses a later name. `restore` brings back a
+reference's rules, and leaves the names as they are now.
+
+Older stores open, and their options can be renamed. While any reference is older than a rename of one of
+its options, a program from before `rename` can't read the store, and calls it damaged.
 
 ## Shrinking as the rules come in
 
@@ -99,14 +113,17 @@ over n options makes up to about 2n² swaps. `reorder` syncs each, so it's slow 
 ## What's proved, and what isn't
 
 A store is *sound* if no two nodes are duplicates, every node is in order, in use and in its hash
-table, every reference count is just the number of branches and roots that lead to its node, and the
-running count of nodes is right.
+table, every reference count is just the number of branches and roots that lead to its node, the
+running count of nodes is right, and no two options share a name, now or in any reference.
 
 Proved of the diagram, for each command that succeeds on a sound store:
 - It leaves the store sound, and a new store is sound. So is the diagram at each commit of a pass, even
   one that goes on to fail.
 - A swap or a pass doesn't change which combinations the current rules or any reference allow. No
   command changes what a reference allows, and only adding rules and `restore` change the current rules.
+- `rename` gives OLD's option the name NEW, and changes no other name, no node and no level. It's refused
+  just when OLD is unknown, or NEW is taken or fails the test for names that `declare` uses.
+- No command changes the names that a reference has for its options, and `--at` goes by those names.
 - Adding rules leaves just the combinations that were allowed before and follow every one of them, as
   they were parsed. That's so whatever `auto` is set to, and whichever passes are made.
 - Unless `auto` is off, adding a rule leaves no more nodes than the limit or twice the mark, whichever is
@@ -155,11 +172,13 @@ Only tested:
 - Parsing the command line and the rules, and printing the answers. Whole commands are compared with
   truth tables of 6 and of 20 options.
 - A list that repeats an option is refused, and a refused rule or file changes nothing.
+- Which words can be names, and that rules, `swap`, `order` and `reorder --trace` use an option's new name.
+  The names and counts of the current rules and of references are compared with plain lists.
 - Declaring more options leaves a reference's count and choices as they were.
 - After a kill, a power cut or a disk error, each change is whole or absent, and the store is sound.
   - Each kind of change meets simulated faults on a small store, and so do rules that start a pass.
-    `declare`, `rule`, `save`, `drop` and `swap` also meet a sample of them on one whose names, levels
-    and hash tables span pages, and `reorder` on one whose names and hash tables do.
+    `declare`, `rename`, `rule`, `save`, `drop` and `swap` also meet a sample of them on one whose names,
+    levels and hash tables span pages, and `reorder` on one whose names and hash tables do.
   - A small `reorder` meets a power cut and a disk error at every write, including those of its
     checkpoints, and loses no swap that it reported.
   - Commits and checkpoints meet a disk error at every write, and then another, or a power cut, at
