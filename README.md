@@ -53,8 +53,8 @@ A reference's answers never change, so **`--at` uses the names that the referenc
 `--with` and `--without` and in what `choices` prints. It refuses a later name. `restore` brings back a
 reference's rules, and leaves the names as they are now.
 
-Older stores open, and their options can be renamed. While any reference is older than a rename of one of
-its options, a program from before `rename` can't read the store, and calls it damaged.
+Older stores open, and their options can be renamed. Once this program has made any change to a store that
+has a reference, a program from before `rename` can't read it, and calls it damaged.
 
 ## Shrinking as the rules come in
 
