@@ -122,35 +122,42 @@ Proved of the diagram, for each command that succeeds on a sound store:
 - A swap or a pass doesn't change which combinations the current rules or any reference allow. No
   command changes what a reference allows, and only adding rules and `restore` change the current rules.
 - `rename` gives OLD's option the name NEW, and changes no other name, no node and no level. It's refused
-  just when OLD is unknown, or NEW is taken or fails the test for names that `declare` uses.
+  just when OLD is unknown, or NEW is taken or isn't a name that `declare` would take.
 - No command changes the names that a reference has for its options, and `--at` goes by those names.
 - Adding rules leaves just the combinations that were allowed before and follow every one of them, as
   they were parsed. That's so whatever `auto` is set to, and whichever passes are made.
-- Unless `auto` is off, adding a rule leaves no more nodes than the limit or twice the mark, whichever is
-  more. If it's off, no pass is made. That the other commands make none unasked is only tested.
+- If `auto` is off, adding rules makes no pass. Otherwise it leaves no more nodes than the "next pass above"
+  that `auto` shows afterward. That's no cap on the size, since a pass can raise that number. When passes
+  are made is only tested.
 - A completed pass sets the mark to the size that it leaves, and only `auto` changes the setting.
 - `count` gives the exact number of allowed combinations that fit `--at`, `--with` and `--without`.
   That doesn't depend on the order of the options, so reordering can't change it.
-- `choices` finds that an option can be had, or done without, just when some valid model does so.
+- `choices` finds that an option can be had just when some valid model has it, and can be left out just when
+  some valid model lacks it.
 - Each hash table acts as a map, through any inserts, removals and resizes.
 
-Those proofs stop at the pages. They take it on trust that a node or a hash table's slot reads back as
-it was last written, that a new table is empty, and that a new node gets a slot that isn't in use. The
-four calls of `Pager.suppose` state that. They also start from a sound store, and don't show that the
-next run opens the one that was committed. They leave out `check`, and don't rule out a command that
-fails: a hash table refuses a duplicate or a missing entry as damage, which is checked on every call,
-and it's only tested that a sound store never comes to that.
+Those proofs have these gaps:
+- They stop at the pages. They take it on trust that a node or a hash table's slot reads back as it was last
+  written, that a new table is empty, and that a new node gets a slot that isn't in use (see `Pager.suppose`).
+- They start from a sound store, and don't show that the next run opens the one that was committed. Only
+  `check` looks at a whole store, and it isn't proved. Other commands may give a wrong answer from an unsound
+  one, such as **a copy that was made while a change was running.**
+- Apart from `rename`, they don't say which requests succeed. It's only tested that good ones do, and that
+  `count` and `choices` refuse an unknown name, or an option that's given both ways, and don't ignore it.
+- A hash table refuses a duplicate or a missing entry as damage. That's checked on every call, and it's only
+  tested that a sound store never comes to that.
 
-Proved of the files:
+Proved of the files, which is mostly the order of the steps. That the right pages are written, and so that a
+change survives a crash, is only tested:
 - A change succeeds, and `reorder` goes on from a swap, only after a commit to the log, with a write and
-  then a sync. That the commit holds all of the change is only tested.
+  then a sync.
 - A checkpoint removes the log only after a sync that follows all of its writes. The run never uses
   that log again, even if the removal fails.
 - A checkpoint changes no later page until it has written a placeholder over the first and synced it,
   unless it empties the whole file. It writes the first page only when all its earlier writes are synced.
   That a store with a placeholder and no log is refused is only tested.
-- `reorder` commits each swap by itself, and after each one its log's commits take no more pages than
-  the cache has. It empties the log only after that swap's commit.
+- `reorder` commits each swap by itself, and empties the log only between swaps. After each swap, the
+  commits in the log are no larger than the cache.
 - Adding rules, with all of its passes, neither commits nor empties the log before the command's one
   commit. `--trace` prints those passes only after that commit.
 - Opening a store takes its lock before it looks at the log, and a reader never runs recovery.
@@ -160,13 +167,14 @@ Proved of the files:
 
 Checked on every call, with a proof that it can't succeed otherwise:
 - A completed pass ends no larger than it began, or than any arrangement that it tried.
-- A rule isn't accepted if it leaves the diagram that forbids everything.
+- A rule is refused if the diagram comes out as a plain "no". That this catches every rule that leaves no
+  valid model is only tested.
 
 Only tested:
 - A pass tries other arrangements, and finds smaller ones.
-- The default limit, the lowering of the mark, that a rule gets a pass only when one is due, and that the
-  same rules are accepted whatever the setting. A plain model checks the size, the mark and the limit
-  after each command, and a load is compared with the same rules and `reorder` by hand.
+- What the limit is, how the mark changes between passes, that a pass is made unasked just when one is due,
+  and that the same rules are accepted whatever the setting. A plain model checks the size, the mark and the
+  limit after each command, and a load is compared with the same rules and `reorder` by hand.
 - What the diagram's proofs take on trust: the page cache, the allocation of pages and slots, and saving
   and loading the names, levels, setting and mark. The cache is compared with a plain map.
 - Parsing the command line and the rules, and printing the answers. Whole commands are compared with
