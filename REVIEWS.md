@@ -57,3 +57,59 @@ Each of these was seen. The first three aren't plain from README.md, and the res
 - A `one_of` of 100,000 options, a million rules, a chain of 5,000, and nesting of 499, 500 and 100,000.
 
 Power cuts weren't tried.
+
+## 2027-01-08, of commit 6c5760c
+
+The code is the same as above, so that bug and those gaps are still open. This review looked elsewhere.
+
+### Bug: a few steady readers keep every change out for as long as they run
+
+    tmp/main s init $(seq -f a%g 19) $(seq -f b%g 19)
+    tmp/main s auto off
+    seq 19 | sed 's/.*/a& iff b&/' | tmp/main s load -    # 1.6 million nodes, as in README.md
+    for i in 1 2 3 4; do timeout 120 sh -c 'while :; do tmp/main s choices >/dev/null; done' & done
+    sleep 1; time tmp/main s rule 'not a1'
+
+The rule takes 0.4 s alone and each `choices` about 0.3 s, so it should be in within a second or two. NOTES.md
+says that a change waits for "its turn", and README.md that commands "act as if they took turns".
+
+**It took 119 s, and got in only when the readers stopped.** In a longer run it hadn't got in after 5 minutes,
+while about 3,000 readers that began after it were answered from the old rules. So a maker can't take an option
+off sale while the shop is busy. After 10 s it prints "end the run that has it", though no one run does, with
+advice about WASI. Nothing is lost or damaged.
+
+It depends on how much the readers overlap. On 4 cores, with each reader in a loop, a small change waited:
+
+| Nodes | Readers | Wait |
+|-|-|-|
+| 1,572,861 | 2 | 1 to 8 s |
+| 1,572,861 | 3 | over 40 s, in 4 tries of 4 |
+| 98,301 | 4 | 0.3 s |
+| 98,301 | 8 | over 30 s, in 3 tries of 3 |
+| 1,035, with 378 options | 32 | 11 s |
+| 1,035, with 378 options | 64 | 1 s in one try, and over 60 s in another |
+
+### For the owner to decide
+1. **A catalog of twice the ticket's size hadn't loaded after 9 minutes,** and readers wait for a load. It had
+   779 options, each in some rule, and 450 rules like those of examples/catalog.rules, in 150 families. After
+   `auto 2000` it took 135 s, so that's only a partial cure for gap 1 above. With each accessory declared beside
+   its family it took 0.1 s. README.md says "You needn't guess a good order".
+2. **`reorder` took 208 s on a catalog of 378 options and 1,035 nodes,** nearly all of it in the system or waiting
+   for the disk. README.md warns of the syncs. A whole `load` of that catalog, with three such passes, took 35 s.
+3. **The log doesn't get the permissions of `pages`.** After `chmod 600 s/pages`, a killed `reorder` leaves a
+   log with mode 644, which holds copies of pages. So only the folder's permissions keep a store private.
+4. **`reorder --trace` into a file or a pipe is up to about 100 swaps behind the store,** so after a kill its last
+   line isn't the last swap. On a terminal it keeps up.
+
+### Tried, and found right
+- Power cuts, replayed from the built program's system calls, which lost or tore any writes and changes of name
+  that weren't yet synced. There were about 13,600 cuts in 1,670 random changes of every kind but `load`, and 13,900
+  more in the recoveries, with caches from 1 page up. Each change was whole or absent, no reported change or swap
+  was lost, and `check` passed. No real machine lost its power.
+- About 8,700 damaged stores, with a bit flipped, a page zeroed, copied, exchanged or removed, or the end cut or
+  added to, in `pages` or in a killed `reorder`'s log. Each query gave the right answer, or exited with 4.
+- SIGINT, SIGTERM and SIGHUP in `load`, in `reorder`, and while waiting for input.
+- 12.6 million nodes, in a file that's 9 times the cache, through `save`, `rule`, `swap`, `drop` and `check`. The
+  exact count of a million options. 3,000 references through a rename of every option and a pass.
+- Empty and repeated flags, odd numbers for `auto`, a store with no options, and paths with `..` after a link,
+  a dangling link, or bytes that aren't UTF-8. `load` of a pipe, a folder, a closed input and the store itself.
