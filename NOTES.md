@@ -1,14 +1,12 @@
 # Notes
 
 ## Open questions
-- Should a rename reach the references that were saved before it? The ticket says that `choices`, `--with`
-  and `--without` use NEW from then on, but rule 2 says that a reference's answers never change. Once two
-  names were exchanged, `count --at spring --with a` would give another number. So rule 2 is kept, and
-  `--at` uses the names that the reference was saved with. To change that, rule 2 needs an exception.
+None.
 
 ## What must always hold
 1. Reordering never changes which combinations are allowed, or their exact count.
-2. A saved reference gives the same answers until it's dropped, whatever else is done.
+2. A saved reference gives the same answers until it's dropped, whatever else is done. So it keeps the
+   names that it was saved with.
 3. A completed reordering pass keeps the smallest arrangement that it tried.
 4. After any kill, no two nodes are duplicates and every reference count is right.
 5. A change, or one swap of `reorder`, happens wholly or not at all. After any kill, power cut or disk error,
