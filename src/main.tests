@@ -427,6 +427,22 @@ test "an option that's listed twice is refused, and stays on sale" with scenario
   })
 }
 
+test "a longer item that's listed twice is refused, and stays on sale" with scenarios {
+  paint = "not blue\nseat requires at_most_one(red or blue, not not (red  or  blue))\n"
+  scenarios.run(main, autostart: false, files: [("paint.rules", paint)], () => {
+    expect models("init red blue seat") == ""
+    before = file_bytes("s/pages")
+    expect run_command("s rule 'one_of(red and seat, blue, red and seat)'")
+      == refusal("line 1, column 28: this item is listed twice")
+    expect run_command("s load paint.rules")
+      == refusal("line 2, column 40: this item is listed twice")
+    expect models("count --with red --with seat") == "2\n" and file_bytes("s/pages") == before
+
+    expect models("rule 'one_of(red and seat, red and blue, not red)'") == ""
+    expect models("count") == "6\n"
+  })
+}
+
 test "auto sets the limit, and the default follows declare" with scenarios {
   with_scooters(() => {
     expect models("auto") == "limit 2,000, next pass above 2,000\n"
