@@ -55,42 +55,58 @@ test "each rule is found on its own line, whatever the comments and line ends" (
   expect parse_lines(text, options) == expected
 }
 
-type Name = a | b | notch
-
-// The ways to write an item around an option's name.
-table Wording   | before: Str      | after: Str | is_the_option: Bool {
-  plain         | ""               | ""         | true
-  parenthesized | "(( "            | "))"       | true
-  not_not       | "not not "       | ""         | true
-  nots_outside  | "not not ("      | ")"        | true
-  nots_apart    | "not (not "      | ")"        | true
-  negated       | "not "           | ""         | false
-  three_nots    | "not (not (not " | "))"       | false
-  conjunction   | "a and "         | ""         | false
-  relation      | "("              | ") iff b"  | false
+// No two of these mean the same, and none means the opposite of another.
+table Core    | text: Str {
+  a           | "a"
+  b           | "b"
+  notch       | "notch"
+  both        | "a and b"
+  other_both  | "a and notch"
+  just_one    | "a and not b"
+  either      | "a or b"
+  requires    | "b requires a"
+  iff         | "a iff b"
+  one_of      | "one_of( b , notch )"
+  at_most_one | "at_most_one( b , notch )"
 }
 
-type Item = worded(Name, Wording) | list(Listing)
+// The ways to write an item around its core.
+table Wording   | before: Str       | after: Str | is_negated: Bool {
+  plain         | ""                | ""         | false
+  parenthesized | "(( "             | "))"       | false
+  not_not       | "not not "        | ""         | false
+  nots_outside  | "not not ("       | ")"        | false
+  nots_apart    | "not (not ("      | "))"       | false
+  negated       | "not ("           | ")"        | true
+  three_nots    | "not (not (not (" | ")))"      | true
+}
+
+type Item = worded(Core, Wording, is_spaced: Bool) | list(Listing)
 data Listing { is_one_of: Bool, first: Box<Item>, rest: List<Item> }
 
-// Adds a list to the text, and to `problems` what's to be said of each option that it repeats.
+// Adds a list to the text, and to `problems` what's to be said of each item that it repeats.
 fn Listing.write(self, edit text: Text, edit problems: List<Text>) {
-  var seen = List<Name>()
+  var seen = List<(Core, Bool)>()
   text.add(if @is_one_of { "one_of(" } else { "at_most_one( " })
   for index, item in [@first.value] + @rest {
     if index > 0 { text.add(", ") }
     match item {
-      :list(inner) => inner.write(edit text, edit problems)
-      :worded(name, wording) => {
-        if wording.is_the_option {
-          if seen.has(name) {
-            problems.push("1:{text.size + 1} {name.name} is listed twice")
-          }
-
-          seen.push(name)
+      :list(inner) => {
+        // This sets it apart from the other inner lists. Those that repeat are among the cores.
+        text.add("b or ".repeat(index))
+        text.add("a and ")
+        inner.write(edit text, edit problems)
+      }
+      :worded(core, wording, is_spaced) => {
+        if seen.has((core, wording.is_negated)) {
+          is_option = options.has(core.text) and not wording.is_negated
+          subject = if is_option { core.text } else { "this item" }
+          problems.push("1:{text.size + 1} {subject} is listed twice")
         }
 
-        text.add("{wording.before}{name.name}{wording.after}")
+        seen.push((core, wording.is_negated))
+        spaced = core.text.replace(" ", if is_spaced { " \t " } else { " " })
+        text.add("{wording.before}{spaced}{wording.after}")
       }
     }
   }
@@ -98,10 +114,26 @@ fn Listing.write(self, edit text: Text, edit problems: List<Text>) {
   text.add(")")
 }
 
-test "a rule is refused just if a list repeats an option, and the first repeat is pointed to" (
+fn Listing.expect_first_repeat(self, take text: Text) {
+  var problems = List<Text>()
+  @write(edit text, edit problems)
+  expect problem(text) == (problems.first() else "parsed")
+}
+
+test "a rule is refused just if a list repeats an item, and the first repeat is pointed to" (
   listing: Listing,
 ) {
-  var text: Text = each("", "a requires not "), problems = List<Text>()
-  listing.write(edit text, edit problems)
-  expect problem(text) == (problems.first() else "parsed")
+  listing.expect_first_repeat(each("", "a requires not "))
+}
+
+test "two items are refused just if they're the same, in every pair of wordings" {
+  items = Core.all.flat_map(core => {
+    Wording.all.map(wording => Item.worded(core, wording, wording is :parenthesized))
+  })
+
+  for first in items {
+    for second in items {
+      Listing { is_one_of: true, first: Box.of(first), rest: [second] }.expect_first_repeat("")
+    }
+  }
 }

@@ -262,6 +262,12 @@ test "a list of options leaves each of them on sale, whether it's accepted or re
   expect choices.all(((_, choice)) => choice.can_have)
 }
 
+test "listing an item twice never takes it off sale" (item: Formula) {
+  var engine = new_store("store", :on)
+  _ = engine.add_rules("at_most_one({item.text()}, not not ({item.text()}))") catch _ {}
+  expect allowed_from(edit engine.graph, engine.catalog.current) == combinations
+}
+
 test "an interrupted reorder and auto keep the mark, and the next change lowers it" {
   var engine = open("store", :creating, 8)
   engine.declare(["a", "b", "c", "d"])
