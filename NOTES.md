@@ -27,8 +27,8 @@ None.
 ## Other rules
 - A name has ASCII letters, digits, `_`, `.` and `-`. It can't begin with `-`, or be a word of the rules.
 - A line of rules ends with LF, CR LF or CR. Several on a command line count as lines in error messages.
-- In a list, `not (not a)` is the option `a` too. A longer item that's repeated, such as `not a` or
-  `a and a`, is accepted and counts each time.
+- A list's items are compared as they're parsed. So `not (not a)` repeats `a`, and `(a) and b` repeats
+  `a and b`, but `a and a` doesn't repeat `a`.
 - Parentheses may nest 499 deep.
 - A rule that leaves no model is refused, since no later rule could undo it.
 - `load` adds its rules one at a time, and each can walk the whole diagram. So a long chain of rules is

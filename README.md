@@ -40,8 +40,9 @@ A pass keeps readers out until it ends. So **a script mustn't ask the store a qu
 
 Rules are made of options, parentheses, `one_of(a, b, …)`, `at_most_one(a, b, …)` and these words, from
 the tightest to the loosest: `not`, `and`, `or`, and then one of `requires`, `excludes` and `iff`.
-`#` begins a comment. A `one_of` or `at_most_one` is refused if the same option is an item of it twice,
-even in parentheses or after `not not`. A longer item, such as `a and b` or `not a`, may mention any option.
+`#` begins a comment. A `one_of` or `at_most_one` is refused if it has the same item twice. Spacing, and
+parentheses or `not not` around the whole item, make no difference. **Other spellings aren't caught:**
+`one_of(red and seat, blue, seat and red)` is accepted, and no model then has both red and seat.
 
 ## Renaming an option
 
@@ -179,7 +180,7 @@ Only tested:
   and loading the names, levels, setting and mark. The cache is compared with a plain map.
 - Parsing the command line and the rules, and printing the answers. Whole commands are compared with
   truth tables of 6 and of 20 options.
-- A list that repeats an option is refused, and a refused rule or file changes nothing.
+- A list that repeats an item is refused, and a refused rule or file changes nothing.
 - Which words can be names, and that rules, `swap`, `order` and `reorder --trace` use an option's new name.
   The names and counts of the current rules and of references are compared with plain lists.
 - Declaring more options leaves a reference's count and choices as they were.

@@ -54,13 +54,14 @@ pub fn Formula.text(self) -> Text {
   }
 }
 
-// A list can't have an option twice, so a repeat is written as a longer item that means the same.
+// A list can't have an item twice, so each repeat is written in a new way that means the same.
 fn list_text(first: Formula, rest: [Letter]) -> Text {
   var text = first.text()
   var listed: Set<Text> = Set.of([text.replace("not not ", "")])
-  for letter in rest {
+  for index, letter in rest {
     name = letter.name
-    text.add(if listed.add(name) { ", {name}" } else { ", {name} and {name}" })
+    text.add(", {name}")
+    if not listed.add(name) { text.add(" and {name}".repeat(index + 2)) }
   }
 
   text

@@ -119,16 +119,18 @@ fn parse_term(edit input: Scanner, options: Map<Text, OptionId>) -> Rule {
   :option(options.get(word) else fail input.error_at(start, "no option is named {word}"))
 }
 
-// An option that was listed twice would count twice, and so could never be chosen.
+// An item that was listed twice would count twice, and so could never be chosen.
 fn parse_list(edit input: Scanner, options: Map<Text, OptionId>) -> List<Rule> {
   input.expect_token("(")
-  var parts = List<Rule>(), listed = Set<OptionId>()
+  var parts = List<Rule>(), listed = Set<Rule>()
   loop {
     _ = input.skip_to_token()
     start = input.offset()
     part = parse_relation(edit input, options)
-    if part.plain_option() is some(option) and not listed.add(option) {
-      fail input.error_at(start, "{name_of(option, options)} is listed twice")
+    item = part.without_not_not()
+    if not listed.add(item) {
+      subject = if item is :option(option) { name_of(option, options) } else { "this item" }
+      fail input.error_at(start, "{subject} is listed twice")
     }
 
     parts.push(part)
@@ -139,13 +141,9 @@ fn parse_list(edit input: Scanner, options: Map<Text, OptionId>) -> List<Rule> {
   parts
 }
 
-// The option, if the rule has nothing else but pairs of `not`.
-fn Rule.plain_option(self) -> OptionId? {
-  match self {
-    :option(option) => option
-    :negation(:negation(inner)) => inner.plain_option()
-    else => none
-  }
+// Leaves out any pairs of `not` that are around the whole rule.
+fn Rule.without_not_not(self) -> Rule {
+  if self is :negation(:negation(inner)) { inner.without_not_not() } else { self }
 }
 
 fn name_of(option: OptionId, options: Map<Text, OptionId>) -> Text {
