@@ -458,6 +458,15 @@ test "auto sets the limit, and the default follows declare" with scenarios {
   })
 }
 
+test "options that have no node don't raise the default limit" with scenarios {
+  scenarios.run(main, autostart: false, () => {
+    _ = models("init {numbered("o", 200)}")
+    listed = numbered("o", 150).replace(" ", ", ")
+    expect models("rule --trace 'one_of({listed})' 'o150 or not o150'") == ""
+    expect models("auto") == "limit 2,250, next pass above 2,250\n"
+  })
+}
+
 test "auto takes no other argument, and changes nothing if it has none" with scenarios {
   with_scooters(() => {
     before = file_bytes("s/pages")
