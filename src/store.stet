@@ -202,7 +202,15 @@ pub fn Store.node_count(self) -> Size { @graph.node_count() }
 pub fn Store.page_count(edit self) -> Int { @graph.pages.page_count() }
 
 // It's none if adding rules never makes a pass.
-pub fn Store.threshold(self) -> Threshold? { @catalog.trigger.threshold(@catalog.options.size) }
+pub fn Store.threshold(self) -> Threshold? {
+  // An option that has no node makes no difference to the default limit.
+  claim if @is_sound() and @catalog.trigger.setting is :on {
+    used = @graph.shape.tables.count(unique => unique.size > 0)
+    result is some(found) and found.limit == max(used * used / 10, 2000)
+  }
+
+  @catalog.trigger.threshold(@catalog.options.size)
+}
 
 pub fn Store.set_auto(edit self, setting: Setting) { @catalog.trigger.setting = setting }
 

@@ -369,6 +369,47 @@ test "a load makes just the passes that a maker who watched its size would ask f
   loaded.verify()
 }
 
+// Each `add_family` puts 90 more options in use, so that two lift the limit above 2,000.
+type UsageStep = declare | add_family | tie(Letter, Letter) | swap(Letter) | save | restore | drop
+type UsageSteps = List<UsageStep> where it.size <= 10
+
+fn Store.declare_family(edit self) -> List<Text> {
+  names = List.filled_by(90, index => "o{@catalog.options.size + index}")
+  @declare(names)
+  names
+}
+
+fn Store.take_step(edit self, step: UsageStep) {
+  match step {
+    :declare => _ = @declare_family()
+    :add_family => {
+      names = @declare_family()
+      _ = @add_rules(names.join(" or "))
+    }
+    :tie(one, other) => _ = @add_rules("{one.name} iff {other.name}")
+    :swap(letter) => @swap(letter.name)
+    :save => @save("spring")
+    :restore => @restore("spring")
+    :drop => @drop("spring")
+  }
+}
+
+test "the default limit goes by the options that order shows with a node" (steps: UsageSteps) {
+  var engine = open("store", :creating, 2000)
+  engine.declare(Letter.all.map(letter => Text(letter.name)))
+  for index, step in [UsageStep.add_family, :add_family] + steps {
+    engine.take_step(step) catch Refusal(_) {}
+    if index % 3 == 2 {
+      engine.commit()
+      engine.close()
+      engine = open("store", :writing, 2000)
+    }
+
+    used = engine.order().count(((_, nodes)) => nodes > 0)
+    expect engine.threshold()?.limit == max(used * used / 10, 2000)
+  }
+}
+
 type NamingStep =
   | rename(Letter, Letter)
   | declare(Letter)
