@@ -50,8 +50,9 @@ None.
   starts from there.
 - After each rule that `rule` or `load` adds, the diagram gets one pass if it has more nodes than the
   limit, and more than twice the mark. It makes the swaps that `reorder` would, in the command's one commit.
-- The limit is a tenth of the square of the number of options, rounded down, or 2,000 if that's more.
-  `auto N` fixes it at 1 to 1000000000, `auto on` goes back, and `auto off` stops these passes.
+- The limit is a tenth of the square of the number of options that have a node just then, even in a
+  reference, rounded down, or 2,000 if that's more. `auto N` fixes it at 1 to 1000000000, `auto on` goes
+  back, and `auto off` stops these passes.
 - A completed pass sets the mark to the size that it leaves. A rule or other change that leaves the
   diagram smaller than the mark lowers it to that size, but `auto` keeps it.
 - That includes `save`, `declare` and `rename`, which matters only after an interrupted `reorder`. A file

@@ -59,18 +59,22 @@ has a reference, a program from before `rename` can't read it, and calls it dama
 
 ## Shrinking as the rules come in
 
-You needn't guess a good order for the options. This catalog declares its accessories last, and loads in
-under a second:
+With a hundred or so options in use, you needn't guess a good order for them. This catalog declares its
+accessories last, and loads in under a second:
 
     tmp/main tmp/catalog init $(cat examples/catalog.options)
     tmp/main tmp/catalog load --trace examples/catalog.rules  # line 32: 2,882 -> 389 nodes after ...
     tmp/main tmp/catalog auto                                 # limit 2,000, next pass above 2,000
 
+**With many hundreds, declare related options side by side.** Passes get slow, and a catalog of 784 options,
+all in use, hadn't loaded after 7 minutes.
+
 After each rule, the diagram gets one pass if it has more nodes than the *limit*, and more than twice the
 *mark*. The nodes of references count too. No other command makes a pass unasked, and none is made in the
 middle of a rule, so **one huge rule can still blow up.**
-- The limit is a tenth of the square of the number of options, or 2,000 if that's more. `auto N` fixes it
-  at 1 to 1000000000, and `auto on` goes back. Use `auto off` to keep an order that you made by `swap`.
+- The limit is a tenth of the square of the number of options that have a node, as `order` shows them, or
+  2,000 if that's more. `auto N` fixes it at 1 to 1000000000, and `auto on` goes back. Use `auto off` to keep
+  an order that you made by `swap`.
 - The mark is the size that the last completed pass left, or the smallest that a change has left since.
 - These passes are part of the command's one change, so a refused rule undoes them too. `--trace` prints
   them only once that's committed and the store is free.
@@ -115,7 +119,8 @@ over n options makes up to about 2n² swaps. `reorder` syncs each, so it's slow 
 
 A store is *sound* if no two nodes are duplicates, every node is in order, in use and in its hash
 table, every reference count is just the number of branches and roots that lead to its node, the
-running count of nodes is right, and no two options share a name, now or in any reference.
+running counts of nodes and of options in use are right, and no two options share a name, now or in any
+reference.
 
 Proved of the diagram, for each command that succeeds on a sound store:
 - It leaves the store sound, and a new store is sound. So is the diagram at each commit of a pass, even
@@ -130,6 +135,7 @@ Proved of the diagram, for each command that succeeds on a sound store:
 - If `auto` is off, adding rules makes no pass. Otherwise it leaves no more nodes than the "next pass above"
   that `auto` shows afterward. That's no cap on the size, since a pass can raise that number. When passes
   are made is only tested.
+- The default limit is as given above, and counts just the options that have a node.
 - A completed pass sets the mark to the size that it leaves, and only `auto` changes the setting.
 - `count` gives the exact number of allowed combinations that fit `--at`, `--with` and `--without`.
   That doesn't depend on the order of the options, so reordering can't change it.
@@ -173,7 +179,7 @@ Checked on every call, with a proof that it can't succeed otherwise:
 
 Only tested:
 - A pass tries other arrangements, and finds smaller ones.
-- What the limit is, how the mark changes between passes, that a pass is made unasked just when one is due,
+- A fixed limit, how the mark changes between passes, that a pass is made unasked just when one is due,
   and that the same rules are accepted whatever the setting. A plain model checks the size, the mark and the
   limit after each command, and a load is compared with the same rules and `reorder` by hand.
 - What the diagram's proofs take on trust: the page cache, the allocation of pages and slots, and saving

@@ -22,8 +22,8 @@ pub data Trigger {
 
 pub data Threshold { limit: Int, next_pass_above: Int }
 
-// It's none if the passes are off.
-pub fn Trigger.threshold(self, option_count: Size) -> Threshold? {
+// It's none if the passes are off. An option is used if it has a node.
+pub fn Trigger.threshold(self, used_options: Size) -> Threshold? {
   claim (result is none) == (@setting is :off)
 
   // A diagram is above the threshold just when it's above both the limit and twice the mark.
@@ -34,7 +34,7 @@ pub fn Trigger.threshold(self, option_count: Size) -> Threshold? {
   }
 
   limit = match @setting {
-    :on => max(option_count * option_count / 10, lowest_default_limit)
+    :on => max(used_options * used_options / 10, lowest_default_limit)
     :off => return none
     :fixed(fixed) => fixed
   }
@@ -42,8 +42,8 @@ pub fn Trigger.threshold(self, option_count: Size) -> Threshold? {
   Threshold { limit, next_pass_above: max(limit, 2 * @mark) }
 }
 
-test "the default limit is a tenth of the square of the number of options, or 2,000" {
-  (option_count, limit) =
+test "the default limit is a tenth of the square of the number of used options, or 2,000" {
+  (used_options, limit) =
     each((0, 2000), (141, 2000), (142, 2016), (143, 2044), (10_000, 10_000_000))
-  expect Trigger {}.threshold(option_count) == Threshold { limit, next_pass_above: limit }
+  expect Trigger {}.threshold(used_options) == Threshold { limit, next_pass_above: limit }
 }

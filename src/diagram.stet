@@ -30,6 +30,8 @@ pub type Diagram {
   pub readonly levels: List<Size>,
   // The number of nodes. Adding up the tables would take longer than a small rule or swap does.
   size: Size = 0,
+  // The number of options that have a node, which is kept for the same reason.
+  pub readonly used_options: Size = 0,
   // A proof can't see what an earlier run left in the files. But nothing that runs depends on this,
   // and each claim is proved for every value of it, so also for the one that describes them.
   pub readonly model: ProofOnly<Model> = proof_only(Model {}),
@@ -55,6 +57,7 @@ pub spec fn Diagram.is_well_formed(self) -> Bool {
   is_inverse(@shape.order, @levels)
     and @shape.tables.size == @levels.size
     and @size == @model.nodes.size()
+    and @used_options == @shape.tables.count(unique => unique.size > 0)
     and (every unique in @shape.tables { unique.is_valid() })
     and @model.is_well_formed(@levels, @shape.tables)
 }
@@ -106,7 +109,8 @@ pub fn open(take pages: Pager) -> Diagram {
   var levels = List<Size>.filled(shape.order.size, 0)
   for level, option in shape.order { levels[option] = level }
   size = shape.tables.sum(unique => unique.size)
-  Diagram { pages, shape, levels, size }
+  used_options = shape.tables.count(unique => unique.size > 0)
+  Diagram { pages, shape, levels, size, used_options }
 }
 
 pub fn Diagram.commit(edit self) {
@@ -253,7 +257,7 @@ fn Diagram.add_node(edit self, option: OptionId, branches: Branches) -> NodeId {
   @pages.suppose(proof_only(not @model.has(id)))
   @size += 1
   @model = proof_only(@model.with_new_node(id, made))
-  @shape.tables[option].insert(edit @pages, Entry { branches, id })
+  @insert_entry(option, Entry { branches, id })
   proof if @pages.reads_back
       and old @is_well_formed()
       and was.is_below(@levels, option, branches)
@@ -345,7 +349,7 @@ fn Diagram.drop_reference(edit self, id: NodeId) -> Branches? {
     return none
   }
 
-  @shape.tables[held.option].remove(edit @pages, Entry { branches: held.branches, id })
+  @remove_entry(held.option, Entry { branches: held.branches, id })
   node.free(edit @pages, edit @shape.first_free_slot, id)
   @size -= 1
   @model = proof_only(@model.without_node(id))
@@ -354,6 +358,16 @@ fn Diagram.drop_reference(edit self, id: NodeId) -> Branches? {
   }
 
   held.branches
+}
+
+fn Diagram.insert_entry(edit self, option: OptionId, entry: Entry) {
+  if @shape.tables[option].size == 0 { @used_options += 1 }
+  @shape.tables[option].insert(edit @pages, entry)
+}
+
+fn Diagram.remove_entry(edit self, option: OptionId, entry: Entry) {
+  @shape.tables[option].remove(edit @pages, entry)
+  if @shape.tables[option].size == 0 { @used_options -= 1 }
 }
 
 fn Diagram.set_count(edit self, id: NodeId, held: Node, references: u32) {

@@ -443,7 +443,7 @@ test "a longer item that's listed twice is refused, and stays on sale" with scen
   })
 }
 
-test "auto sets the limit, and the default follows declare" with scenarios {
+test "auto sets the limit, and the default follows the options in use" with scenarios {
   with_scooters(() => {
     expect models("auto") == "limit 2,000, next pass above 2,000\n"
     expect models("auto 1000000000") == ""
@@ -454,6 +454,8 @@ test "auto sets the limit, and the default follows declare" with scenarios {
     _ = models("restore spring")
     expect models("auto") == "off\n"
     expect models("auto on") == ""
+    expect models("auto") == "limit 2,000, next pass above 2,000\n"
+    _ = models("rule '{numbered("x", 139).replace(" ", " or ")}'")
     expect models("auto") == "limit 2,044, next pass above 2,044\n"
   })
 }

@@ -209,7 +209,7 @@ pub fn Store.threshold(self) -> Threshold? {
     result is some(found) and found.limit == max(used * used / 10, 2000)
   }
 
-  @catalog.trigger.threshold(@catalog.options.size)
+  @catalog.trigger.threshold(@graph.used_options)
 }
 
 pub fn Store.set_auto(edit self, setting: Setting) { @catalog.trigger.setting = setting }

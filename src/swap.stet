@@ -41,7 +41,11 @@ pub fn Diagram.swap(edit self, level: Size) {
         and @model.has_detached(crossing, done, crossing.size)
     }
 
+    spec before = @model
     @rewrite(entry, upper, lower)
+    proof if @pages.reads_back and old @is_sound() {
+      model.attaching_the_next(before, @model, crossing, done)
+    }
   }
 }
 
@@ -110,7 +114,7 @@ fn Diagram.detach(edit self, entries: [Entry], option: OptionId) {
     }
 
     spec tables = @shape.tables
-    @shape.tables[option].remove(edit @pages, entry)
+    @remove_entry(option, entry)
     proof if @pages.reads_back and old @is_sound() {
       model.detaching_a_node(@model, @levels, tables, @shape.tables, option, entry)
     }
@@ -235,7 +239,7 @@ fn Diagram.replace_question(
 
   changed = Node { option: lower, branches, references: @get(entry.id).references }
   @put(entry.id, changed)
-  @shape.tables[lower].insert(edit @pages, Entry { branches, id: entry.id })
+  @insert_entry(lower, Entry { branches, id: entry.id })
   @model = proof_only(@model.with_attached(entry.id))
   proof if @pages.reads_back and is_ready {
     model.rewriting_a_node(was, @levels, old @shape.tables, @shape.tables, upper, entry, changed)

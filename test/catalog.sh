@@ -22,3 +22,9 @@ expect '' stepwise init $(cat "$examples/catalog.options")
 while read -r rule; do expect '' stepwise rule "$rule"; done < "$examples/catalog.rules"
 expect "$("$PROGRAM" loaded order)" stepwise order
 "$PROGRAM" loaded check
+
+# Options that no rule mentions don't put off the first pass.
+expect '' padded init $(cat "$examples/catalog.options") $(seq -f o%g 3000)
+"$PROGRAM" padded load --trace "$examples/catalog.rules" > trace
+grep -q '^line 32: 2,882 -> 389 nodes' trace
+expect 'limit 2,000, next pass above 2,000' padded auto

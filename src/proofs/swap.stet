@@ -263,3 +263,10 @@ proof fn rewritten_is_swapping(
     prove now.split(branches.yes, lower) == was.split(branches.yes, lower)
   }
 }
+
+pub proof fn attaching_the_next(was: Model, now: Model, entries: [Entry], done: Int) {
+  require was.has_detached(entries, done, entries.size), done < entries.size
+  require identical(now.detached, was.detached.without(entries[done].id))
+
+  claim now.has_detached(entries, done + 1, entries.size)
+}
