@@ -23,3 +23,38 @@ test "a private store's log is private" {
   _ = grow()
   expect metadata("log").mode == 0o600
 }
+
+// The files that have something in them, and let in someone whom the pages keep out.
+fn exposing_files() -> List<unix.Metadata> {
+  pages = metadata("pages")
+  io.list_names("store").map(name => metadata(name)).filter(file => {
+    allowed = if file.group == pages.group { pages.mode } else { pages.mode & 0o707 }
+    file.size > 0 and (file.mode & ~allowed) != 0
+  })
+}
+
+test "at no point in a change or a recovery is a file written that's more open than the pages" {
+  (mode, group) = each((0o600, 0), (0o640, 0), (0o604, 0), (0o660, 7))
+  was_killed = each(false, true)
+  var change = 0
+  loop {
+    io.remove_tree("store")
+    grow(:creating).close()
+    if was_killed { _ = grow() }
+    file_details.chown("store/pages", none, group)
+    file_details.chmod("store/pages", mode)
+
+    // A log from before the chmod may stay as it is, until it's replaced.
+    earlier = exposing_files().map(file => (file.inode, file.size))
+    Disk.snapshot_at = change
+    grow().close()
+    if Disk.snapshot_at >= 0 { break }
+    with Fs, Disk, FileInfo, FileControl = Disk.at_snapshot() {
+      for file in exposing_files() { expect earlier.has((file.inode, file.size)) }
+    }
+
+    change += 1
+  }
+
+  expect change > 10
+}
