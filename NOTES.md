@@ -70,6 +70,8 @@ None.
   beside it are of another version, as when a backup is copied over them, every command exits with 4
   and changes nothing. Removing the log then gives the backup. A backup of just the version that the
   log starts from does fit, and gets the killed run's commits.
+- A log gets the permissions and group that `pages` has when the log is made or recovered. A kill just
+  then may leave `.log-draft`, which has them too, and which the next change removes.
 - An empty `pages` with no log is "no store", as a killed `init` leaves it, so `init` succeeds there.
 - A store that an older program left half-updated, and that has lost its log, is left to `check`. Nothing
   marks it, so other commands may answer from it. With its log, it's recovered like any other.

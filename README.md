@@ -208,3 +208,4 @@ Only tested:
 - Commands that run at once act as if they took turns.
 - A log isn't used with pages that it doesn't continue, and a change is made to just one store if the
   folder is replaced while it runs.
+- At no write of a change or a recovery does a new file let in anyone whom `pages` keeps out.

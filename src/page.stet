@@ -2,6 +2,9 @@
 // number and a checksum, so that a torn or misplaced one is noticed.
 import xxh
 
+// The name, in a store's folder, of the file that has each page at its own position.
+pub const file_name = "pages"
+
 pub const size = 4096
 pub const payload_size = 4080
 

@@ -9,8 +9,6 @@ pub type Access = reading | writing | creating
 
 pub type OpenError = no_store | store_exists
 
-const pages_name = "pages"
-
 pub type PageFiles {
   // Both files are reached through this handle, so they stay together if the folder is moved.
   folder: io.Folder,
@@ -57,13 +55,14 @@ fn lock(path: Path, access: Access) -> PageFiles {
     }
 
     pages = if access is :reading {
-      folder.open(pages_name)
+      folder.open(page.file_name)
     } else {
-      folder.open_to_write(pages_name, create: access is :creating)
+      folder.open_to_write(page.file_name, create: access is :creating)
     }
 
     pages.lock(shared: access is :reading)
-    if is_same(io.stat(path), folder.stat()) and is_same(folder.stat(pages_name), pages.stat()) {
+    if is_same(io.stat(path), folder.stat())
+        and is_same(folder.stat(page.file_name), pages.stat()) {
       return PageFiles { folder, pages }
     }
   }

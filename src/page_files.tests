@@ -33,28 +33,26 @@ fn exposing_files() -> List<unix.Metadata> {
   })
 }
 
+const max_changes = 60
+
 test "at no point in a change or a recovery is a file written that's more open than the pages" {
   (mode, group) = each((0o600, 0), (0o640, 0), (0o604, 0), (0o660, 7))
-  was_killed = each(false, true)
-  var change = 0
-  loop {
-    io.remove_tree("store")
-    grow(:creating).close()
-    if was_killed { _ = grow() }
-    file_details.chown("store/pages", none, group)
-    file_details.chmod("store/pages", mode)
+  (was_killed, change) = (each(false, true), each(0..max_changes))
+  grow(:creating).close()
+  if was_killed { _ = grow() }
+  file_details.chown("store/pages", none, group)
+  file_details.chmod("store/pages", mode)
 
-    // A log from before the chmod may stay as it is, until it's replaced.
-    earlier = exposing_files().map(file => (file.inode, file.size))
-    Disk.snapshot_at = change
-    grow().close()
-    if Disk.snapshot_at >= 0 { break }
-    with Fs, Disk, FileInfo, FileControl = Disk.at_snapshot() {
-      for file in exposing_files() { expect earlier.has((file.inode, file.size)) }
-    }
+  // A log from before the chmod may stay as it is, until it's replaced.
+  earlier = exposing_files().map(file => (file.inode, file.size))
+  changes_before = Fs.changes_tried
+  Disk.snapshot_at = change
+  grow().close()
+  change_count = Fs.changes_tried - changes_before
+  expect change_count <= max_changes
+  if change >= change_count { return }
 
-    change += 1
+  with Fs, Disk, FileInfo, FileControl = Disk.at_snapshot() {
+    expect exposing_files().all(file => earlier.has((file.inode, file.size)))
   }
-
-  expect change > 10
 }

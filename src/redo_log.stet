@@ -5,8 +5,9 @@ import io
 import splitmix
 import ./page { Damaged }
 
-// The log's name in its store's folder.
+// The log's name in its store's folder, and that of a new one until it's complete.
 pub const name = "log"
+const draft_name = ".log-draft"
 
 // A placeholder, the header and the commit records are sealed like pages, with numbers that no page
 // has.
@@ -49,8 +50,18 @@ pub fn create(folder: io.Folder, base_pages: u32, base_version: page.Version = 0
   header.store_le32(base_pages_at, base_pages)
   header.store_le64(base_version_at, base_version)
   page.seal(edit header, header_number)
-  folder.save(name, header)
-  RedoLog { file: folder.open_to_write(name, create: false), salt, base_pages, base_version }
+  RedoLog { file: save(folder, add => add(header)), salt, base_pages, base_version }
+}
+
+// Replaces the log all at once, and opens the new one. It holds copies of pages, so it gets their
+// file's permissions and group. A plain save would give it the default ones, or the old log's.
+fn save(folder: io.Folder, fill: fn(fn([u8]) fails io.Error) fails io.Error) -> io.File {
+  if folder.exists(draft_name) { folder.remove(draft_name, durable: false) }
+
+  // The rename syncs it.
+  folder.stage_with(page.file_name, at: draft_name, durable: false, fill)
+  folder.rename(draft_name, name)
+  folder.open_to_write(name, create: false)
 }
 
 // Opens the log that an earlier run left, if it left one, to read its committed pages.
@@ -164,8 +175,7 @@ pub fn RedoLog.committed_pages(self) -> List<page.Number> { @committed.keys().so
 // Saves the committed part as a new file. Syncing an earlier run's log wouldn't make it durable:
 // if that run's own sync failed, its bytes still read back, but no later sync saves them.
 pub fn RedoLog.save_again(edit self, folder: io.Folder) {
-  folder.save_with(name, add => @file.read_with(max_bytes: @end * page.size, add))
-  @file = folder.open_to_write(name, create: false)
+  @file = save(folder, add => @file.read_with(max_bytes: @end * page.size, add))
 }
 
 fn RedoLog.next_slot(self) -> Int { @end + @pending.size }
