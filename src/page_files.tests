@@ -1,5 +1,6 @@
 import file_details
 import system { FakeDisk }
+import tasks
 import unix
 import ./pager { Pager }
 
@@ -55,4 +56,27 @@ test "at no point in a change or a recovery is a file written that's more open t
   with Fs, Disk, FileInfo, FileControl = Disk.at_snapshot() {
     expect exposing_files().all(file => earlier.has((file.inode, file.size)))
   }
+}
+
+// Opens the store, and keeps it for a while. Returns when it got in.
+fn visit(access: Access, stay: Duration) -> MonotonicTime {
+  _files = open("store", access)
+  entered = Clock.monotonic()
+  _ = tasks.sleep(stay)
+  entered
+}
+
+test "readers that always overlap don't keep a change out" {
+  grow(:creating).close()
+  _ = tasks.all(
+    () => tasks.map([0ms, 150ms], delay => {
+      _ = tasks.sleep(delay)
+      for _ in 0..20 { _ = visit(:reading, 300ms) }
+    }),
+    () => {
+      _ = tasks.sleep(1s)
+      began = Clock.monotonic()
+      expect visit(:writing, 0s) - began <= 300ms
+    },
+  )
 }
