@@ -23,6 +23,7 @@ None.
 12. A rename leaves the current rules allowing the same models, with NEW in place of OLD.
 13. No two options ever have the same name.
 14. After a kill or a disk error, a rename has happened wholly or not at all.
+15. Readers that keep arriving can't keep a change out.
 
 ## Other rules
 - A name has ASCII letters, digits, `_`, `.` and `-`. It can't begin with `-`, or be a word of the rules.
@@ -62,6 +63,10 @@ None.
 - With `--trace`, `rule` and `load` print a line for each pass, once it's committed and the store is free.
 - Freed pages and node slots are used again, but the file never gets shorter. It can't pass 64 GiB.
 - Readers share a store. A change waits to have it alone, and a pass keeps readers out from start to end.
+- A change waits only for other changes, and for the readers that began before it. Later readers and
+  changes wait for it, even if it's suspended, but not once it's killed.
+- While it waits, a change has an empty file in the folder, such as `.waiting-change-1`. If a kill leaves
+  one, the next change removes it.
 - A command works on the store that's in STORE when its turn comes, and stays with it if the folder is
   then moved. STORE may be a link, but its two files can't be.
 - A change that exits with 3 may still have been made, wholly. One whose commit is safe in the log

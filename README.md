@@ -101,6 +101,8 @@ refused without its log. Only `check` looks for that.
   A commit syncs the pages that it changed to STORE/log, and a checkpoint copies them over. Each
   commit stamps the first page, which ties a log to the pages that it continues. A checkpoint puts
   a placeholder there until it has copied the others, so that page alone says whether the log is needed.
+- **Turns** (turns). Readers share a lock on `pages`, and a change has it alone. A change that has to wait
+  keeps an empty file locked in the folder, and runs that come later wait for that. Readers write nothing.
 - **Nodes** (node, unique_table, diagram). A node's id is its position in the file. Each option has a
   hash table in pages, through which identical nodes are shared. A node goes with its last reference.
 - **Reordering** (swap, sift, auto). A swap rewrites nodes where they are, so a reference's root keeps its
@@ -205,7 +207,8 @@ Only tested:
   with every command after a simulated kill at each file operation, and on the real program.
 - `check` finds what's wrong with a store. It's tried on each kind of fault, and on a change to each
   number in every node and hash table entry of one diagram.
-- Commands that run at once act as if they took turns.
+- Commands that run at once act as if they took turns. No reader overtakes a waiting change, and a killed
+  change holds nobody up. That's tried on drawn schedules, and on the real program.
 - A log isn't used with pages that it doesn't continue, and a change is made to just one store if the
   folder is replaced while it runs.
 - At no write of a change or a recovery does a new file let in anyone whom `pages` keeps out.

@@ -3,6 +3,7 @@
 import io
 import ./page { Damaged }
 import ./redo_log { RedoLog }
+import ./turns
 
 // Readers share a store, and any other run has it alone.
 pub type Access = reading | writing | creating
@@ -24,7 +25,9 @@ pub fn open(path: Path, access: Access) -> PageFiles {
     PageFiles.recover never called and io.Folder.open_to_write never called
   }
 
-  claim before redo_log.open(_) { io.File.lock returned _ }
+  claim before redo_log.open(_) {
+    turns.lock_to_read returned _ or turns.lock_to_change returned _
+  }
 
   var files = lock(path, access) catch io.Error { reason: :missing, .. } { fail OpenError.no_store }
 
@@ -60,9 +63,15 @@ fn lock(path: Path, access: Access) -> PageFiles {
       folder.open_to_write(page.file_name, create: access is :creating)
     }
 
-    pages.lock(shared: access is :reading)
+    if access is :reading {
+      turns.lock_to_read(folder, pages)
+    } else {
+      turns.lock_to_change(folder, pages)
+    }
+
     if is_same(io.stat(path), folder.stat())
         and is_same(folder.stat(page.file_name), pages.stat()) {
+      if access is not :reading { turns.clear_notices(folder) }
       return PageFiles { folder, pages }
     }
   }
