@@ -400,6 +400,30 @@ test "wherever a change is killed, no command uses half-updated pages that have 
   })
 }
 
+const scooter_options: Str = embed "../examples/scooter.options"
+const scooter_rules: Str = embed "../examples/scooter.rules"
+
+test "a backup that's made during two changes gives no answer from a mixture" with scenarios {
+  scenarios.run(main, autostart: false, files: [("rules", scooter_rules)], () => {
+    _ = models("init {scooter_options.replace("\n", " ")}")
+    _ = models("load rules")
+    before = file_bytes("s/pages")
+    _ = models("rule 'motor_500w excludes heated_grips'")
+    _ = models("rule 'basket excludes alarm'")
+    write_file("b/pages", concat([before[..3 * page.size], file_bytes("s/pages")[3 * page.size..]]))
+
+    // These changes need only the first pages, and mustn't make the later ones look right.
+    for _ in 0..4 {
+      for question in ["count", "choices --with motor_750w", "check"] {
+        outcome = run_command("b {question}")
+        expect (outcome.exit_code, outcome.stdout) == (4, "")
+      }
+
+      expect run_command("b auto off") == CommandResult {}
+    }
+  })
+}
+
 test "an option that's listed twice is refused, and stays on sale" with scenarios {
   colors = "seat requires red\n# paint\nat_most_one(blue, green, (blue))\n"
   scenarios.run(main, autostart: false, files: [("colors.rules", colors)], () => {
