@@ -24,6 +24,7 @@ None.
 13. No two options ever have the same name.
 14. After a kill or a disk error, a rename has happened wholly or not at all.
 15. Readers that keep arriving can't keep a change out.
+16. A copy of a store in use never gives an answer from a mixture of versions, even after changes to the copy.
 
 ## Other rules
 - A name has ASCII letters, digits, `_`, `.` and `-`. It can't begin with `-`, or be a word of the rules.
@@ -75,6 +76,8 @@ None.
   beside it are of another version, as when a backup is copied over them, every command exits with 4
   and changes nothing. Removing the log then gives the backup. A backup of just the version that the
   log starts from does fit, and gets the killed run's commits.
+- A mixed copy is refused only when a command comes to a page of another version. So some commands, even
+  changes, may succeed on one that `check` refuses.
 - A log gets the permissions and group that `pages` has when the log is made or recovered. A kill just
   then may leave `.log-draft`, which has them too, and which the next change removes.
 - An empty `pages` with no log is "no store", as a killed `init` leaves it, so `init` succeeds there.

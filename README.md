@@ -82,14 +82,33 @@ middle of a rule, so **one huge rule can still blow up.**
 A store from before `auto` has the default limit and a mark of 0. Once this program has changed it, the
 older one can't read it, and calls it damaged.
 
+## Backups
+
+Copy the whole folder, and verify the copy:
+
+    cp -r tmp/scooters tmp/backup && tmp/main tmp/backup check
+
+The store may be in use. If a change runs meanwhile, `cp` may miss a file that has just gone, or `check` may
+exit with 4. Then remove that copy and make another. **It isn't a backup until `check` has passed.** On any
+copy, each command either exits with 4 or acts on one whole version that the store had, but only `check` reads
+all of it. A copy that was made during an older program's change may give wrong answers, and only `check` looks
+for that.
+
+**Put a backup back only while no command runs,** or it may be undone or damaged. Replace the whole folder:
+
+    rm -r tmp/scooters && cp -r tmp/backup tmp/scooters
+
+Older stores and logs open. Once this program has changed a store, or recovered its log, a program from before
+there were editions (see below) can't read it, and calls it damaged.
+
 ## Don't delete the log
 
 A run that's killed, or meets a power cut or a disk error, may leave STORE/log. It's part of the store,
 and the next change empties it. **A deleted log can take its commits with it,** even those that were
 reported.
 - If it was lost while it was being copied to STORE/pages, every command exits with 4 and changes
-  nothing. Put that log back, and the store works again with all of its changes. Or else copy a backup
-  over `pages`.
+  nothing. Put that log back, and the store works again with all of its changes. Or else put a backup
+  back.
 - If it was lost before or after that, commands answer for the whole version that `pages` holds.
 
 A store that was half-updated by an older program, from before there were placeholders (see below), isn't
@@ -97,10 +116,12 @@ refused without its log. Only `check` looks for that.
 
 ## How it works
 
-- **Pages** (page, redo_log, page_files, pager, blob). STORE/pages has checksummed pages of 4 KiB.
+- **Pages** (page, header, redo_log, page_files, pager, blob). STORE/pages has checksummed pages of 4 KiB.
   A commit syncs the pages that it changed to STORE/log, and a checkpoint copies them over. Each
   commit stamps the first page, which ties a log to the pages that it continues. A checkpoint puts
   a placeholder there until it has copied the others, so that page alone says whether the log is needed.
+- **Editions** (editions). Each page has the number of the commit that last wrote it, and the first page
+  leads to a tree that lists those. A page is refused as it's read if the two differ.
 - **Turns** (turns). Readers share a lock on `pages`, and a change has it alone. A change that has to wait
   keeps an empty file locked in the folder, and runs that come later wait for that. Readers write nothing.
 - **Nodes** (node, unique_table, diagram). A node's id is its position in the file. Each option has a
@@ -113,7 +134,8 @@ refused without its log. Only `check` looks for that.
 - **Proofs.** model describes the diagram for the claims, and src/proofs has their lemmas. Neither runs.
 
 `--cache-pages N` bounds the page cache, which is 64 MiB by default. Beyond that, a command takes
-working memory in proportion to the nodes that it visits. On one machine, 1.6 million nodes took 3 s
+working memory in proportion to the nodes that it visits, and up to 0.2% of the store's size for editions.
+On one machine, 1.6 million nodes took 3 s
 and 156 MB to build and 0.5 s to count, and a pass took 1.2 million nodes down to 57 in 33 s. A pass
 over n options makes up to about 2n² swaps. `reorder` syncs each, so it's slow on a disk that syncs slowly.
 
@@ -150,7 +172,7 @@ Those proofs have these gaps:
   written, that a new table is empty, and that a new node gets a slot that isn't in use (see `Pager.suppose`).
 - They start from a sound store, and don't show that the next run opens the one that was committed. Only
   `check` looks at a whole store, and it isn't proved. Other commands may give a wrong answer from an unsound
-  one, such as **a copy that was made while a change was running.**
+  one, such as a copy that was made during an older program's change.
 - Apart from `rename`, they don't say which requests succeed. It's only tested that good ones do, and that
   `count` and `choices` refuse an unknown name, or an option that's given both ways, and don't ignore it.
 - A hash table refuses a duplicate or a missing entry as damage. That's checked on every call, and it's only
@@ -169,6 +191,8 @@ change survives a crash, is only tested:
   commits in the log are no larger than the cache.
 - Adding rules, with all of its passes, neither commits nor empties the log before the command's one
   commit. `--trace` prints those passes only after that commit.
+- The pager reads pages only through the code that compares their editions. That this refuses every mixture
+  is only tested.
 - Opening a store takes its lock before it looks at the log, and a reader never runs recovery.
 - In an open store, a reference keeps its root's id until that reference is dropped.
 - A node or a hash table's entry decodes as it was encoded, and encoding it changes no other part of
@@ -205,6 +229,8 @@ Only tested:
 - Pages that have lost their log are all of one version, or else are refused, and work again with it.
   That's tried after a disk error or a power cut at every write of a change and then of its recovery,
   with every command after a simulated kill at each file operation, and on the real program.
+- All that can be read of a copy is of one version, also after changes to it. That's tried on drawn copies of a
+  small store's history, with torn pages, older stores and older logs, and on the real program.
 - `check` finds what's wrong with a store. It's tried on each kind of fault, and on a change to each
   number in every node and hash table entry of one diagram.
 - Commands that run at once act as if they took turns. No reader overtakes a waiting change, and a killed

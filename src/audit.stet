@@ -31,6 +31,7 @@ fn node_pages(edit graph: Diagram, owner_pages: [page.Number]) -> List<page.Numb
     cross_off(edit left, number)
   }
 
+  for number in graph.pages.own_pages() { cross_off(edit left, number) }
   for unique in graph.shape.tables {
     for number in unique.page_numbers { cross_off(edit left, number) }
   }

@@ -5,10 +5,12 @@ import scan
 import system
 import ./auto
 import ./diagram { Diagram }
+import ./editions { Editions }
+import ./header { StoreFull }
 import ./node
 import ./page { Damaged }
-import ./page_files { Access, OpenError }
-import ./pager { CachePages, Pager, StoreFull }
+import ./page_files { Access, OpenError, PageFiles }
+import ./pager { CachePages, Pager }
 import ./query { Choice }
 import ./sift
 import ./store { Refusal, Selection, Store }
@@ -22,6 +24,14 @@ claim never uses Pager.suppose except [
   UniqueTable.entries_at,
   Diagram.get,
   Diagram.add_node,
+]
+
+// No page gets around the check of its edition.
+claim never uses PageFiles.read except [
+  editions.open,
+  Editions.read,
+  Editions.finish,
+  Editions.page_numbers,
 ]
 
 // No other command makes a pass.

@@ -1,5 +1,5 @@
 // The unit of storage. Both of a store's files are arrays of pages, and each page ends with its own
-// number and a checksum, so that a torn or misplaced one is noticed.
+// number, its edition and a checksum, so that a misplaced, stale or torn one is noticed.
 import xxh
 
 // The name, in a store's folder, of the file that has each page at its own position.
@@ -9,9 +9,13 @@ pub const size = 4096
 pub const payload_size = 4080
 
 const number_at = payload_size
+const edition_at = number_at + 4
 const checksum_at = size - 8
 
 pub type Number = u32
+
+// Which of its store's commits last wrote a page. They're counted from 1, and wrap around.
+pub type Edition = u32
 
 // Every commit changes the first page, so its checksum stands for one version of one store.
 pub const first: Number = 0
@@ -41,6 +45,10 @@ pub fn checksum(bytes: [u8]) -> u64 {
 
   bytes.load_le64(checksum_at)
 }
+
+pub fn edition(bytes: [u8]) -> Edition { bytes.load_le32(edition_at) }
+
+pub fn set_edition(edit bytes: [u8], to: Edition) { bytes.store_le32(edition_at, to) }
 
 pub fn blank() -> List<u8> { List.filled(size, u8(0)) }
 

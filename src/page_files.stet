@@ -102,20 +102,21 @@ fn PageFiles.stored_version(self) -> page.Version? {
   page.checksum(bytes)
 }
 
+// An older program's log is left for the pager, which has to add a commit to it first.
 fn PageFiles.recover(edit self) {
-  if @logged_pages() > 0 and edit @log is some(log) {
-    log.save_again(@folder)
+  if @logged_pages() > 0 and edit @log is some(log) { log.save_again(@folder) }
+  if not @has_older_log() { @checkpoint() }
+}
 
-    // A checkpoint puts the first page back from the log, and an older program's may not have it.
-    if not log.committed_pages().has(page.first) {
-      var bytes = page.blank()
-      @read(page.first, edit bytes)
-      @write(page.first, edit bytes)
-      @commit()
-    }
-  }
+// Whether the log's last commit is from before pages had editions. It may even lack the first page.
+pub fn PageFiles.has_older_log(self) -> Bool {
+  log = @log else return false
+  var bytes = page.blank()
+  @logged_pages() > 0 and (not log.read(page.first, edit bytes) or page.edition(bytes) == 0)
+}
 
-  @checkpoint()
+pub fn PageFiles.logged_numbers(self) -> List<page.Number> {
+  if @log is some(log) { log.committed_pages() } else { [] }
 }
 
 pub fn PageFiles.read(self, number: page.Number, edit bytes: [u8]) {

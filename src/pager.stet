@@ -1,25 +1,18 @@
 // A cache of a fixed number of pages over a store's files, and the allocation of those pages. A
 // transaction may be larger than the cache, since an evicted page goes to the log.
 import io
+import ./editions { Editions }
+import ./header { first_free_at, mark, page_count_at, stamp_at }
 import ./page { Damaged }
 import ./page_files { Access, PageFiles }
 
-// Page 0 is the header. The last character of its mark is the version of the format.
 pub const header_page = page.first
-const mark = "buildable pages1"
-const page_count_at = 16
-const first_free_at = 20
-const stamp_at = 24
-
-// Nodes have 32-bit ids, which reach 64 GiB of pages.
-pub const max_pages = 1 << 24
 
 pub type CachePages = Int where it >= 1
 
-pub data StoreFull {}
-
 pub type Pager {
   files: PageFiles,
+  editions: Editions,
   capacity: CachePages,
   frames: List<Frame> = [],
   // For each page, one more than the index of its frame, or 0 if it isn't cached.
@@ -37,17 +30,29 @@ pub type Pager {
 data Frame { number: page.Number, bytes: List<u8>, is_dirty: Bool = false, was_used: Bool = true }
 
 pub fn open(folder: Path, access: Access, capacity: CachePages) -> Pager {
-  var pager = Pager { files: page_files.open(folder, access), capacity }
+  var files = page_files.open(folder, access)
   if access is :creating {
-    var header = page.blank()
-    header[..mark.size].copy_from(mark)
-    header.store_le32(page_count_at, 1)
-    pager.files.write(header_page, edit header)
-  } else if not pager.view(header_page, bytes => bytes.starts_with(mark)) {
+    var bytes = page.blank()
+    bytes[..mark.size].copy_from(mark)
+    bytes.store_le32(page_count_at, 1)
+    files.write(header_page, edit bytes)
+  }
+
+  var pager = Pager { editions: editions.open(files), files, capacity }
+  if not pager.view(header_page, header.is_known) {
     fail Damaged { what: "its format isn't one that this version knows" }
   }
 
+  if access is :writing and pager.files.has_older_log() { pager.recover_older_log() }
   pager
+}
+
+// Its pages get an edition before they're copied, or else a backup that was made meanwhile couldn't
+// tell them from those that they replace.
+fn Pager.recover_older_log(edit self) {
+  for number in @files.logged_numbers() { _ = @change(number) }
+  @commit()
+  @files.checkpoint()
 }
 
 // Adds a fact about what was just read to those that the proofs take on trust. It does nothing.
@@ -87,6 +92,9 @@ pub fn Pager.page_count(edit self) -> u32 {
   @view(header_page, bytes => bytes.load_le32(page_count_at))
 }
 
+// The pages that list the others' editions.
+pub fn Pager.own_pages(edit self) -> List<page.Number> { @editions.page_numbers(@files) }
+
 // Returns a page of zeros.
 pub fn Pager.allocate(edit self) -> page.Number {
   var number = @first_free()
@@ -94,9 +102,7 @@ pub fn Pager.allocate(edit self) -> page.Number {
     next = @next_free(number)
     @change(header_page).store_le32(first_free_at, next)
   } else {
-    number = @page_count()
-    if number >= max_pages { fail StoreFull {} }
-    @change(header_page).store_le32(page_count_at, number + 1)
+    number = header.add_page(edit @change(header_page))
   }
 
   _ = @overwrite(number)
@@ -124,7 +130,14 @@ pub fn Pager.commit(edit self) {
 
   // The stamp is random, since a counter would match in two copies that went different ways.
   @change(header_page).store_le64(stamp_at, Random.bytes(8).load_le64(0))
-  for number in @dirty.keys() { @write_out(@frame_of[number] - 1) }
+  @change(header_page)[..mark.size].copy_from(mark)
+  for number in @dirty.keys() {
+    if number != header_page { @write_out(@frame_of[number] - 1) }
+  }
+
+  header_frame = @frame_of[header_page] - 1
+  @editions.finish(edit @files, edit @frames[header_frame].bytes)
+  @write_out(header_frame)
   @files.commit()
 }
 
@@ -148,8 +161,7 @@ fn Pager.find(edit self, number: page.Number) -> Size? {
 }
 
 fn Pager.load(edit self, number: page.Number) -> Size {
-  var bytes = page.blank()
-  @files.read(number, edit bytes)
+  bytes = @editions.read(@files, number)
   @admit(Frame { number, bytes })
 }
 
@@ -177,6 +189,7 @@ fn Pager.evict(edit self) -> Size {
 
 fn Pager.write_out(edit self, index: Size) {
   edit frame = @frames[index]
+  @editions.enter(frame.number, edit frame.bytes)
   @files.write(frame.number, edit frame.bytes)
   frame.is_dirty = false
   @dirty.swap_remove(frame.number)

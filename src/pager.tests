@@ -432,8 +432,7 @@ test "an older program's log, which lacks the first page, is recovered as safely
   fault = each(Fault.all)
   Disk.garbles_torn_writes = true
   create_version_1()
-  after = io.read("store/pages")
-  var before = copy after
+  var before = io.read("store/pages")
   var log = redo_log.create(io.Folder.open_to_edit("store"), 3)
   for number in [u32(1), 2] {
     edit bytes = before[Int(number) * page.size..][..page.size]
@@ -444,12 +443,21 @@ test "an older program's log, which lacks the first page, is recovered as safely
 
   log.commit()
   old_log = io.read("store/log")
+
+  // Recovery adds a commit, whose stamp makes the first page differ each time.
+  after = copy recovered_pages(before, old_log)[page.size..]
   for change in 0..count_changes(() => { _ = recovered_pages(before, old_log) }) {
     io.save("store/pages", before)
     io.save("store/log", old_log)
     for files in fault.strike(change, change, try_to_recover) {
-      expect recovered_pages(files.pages, files.log else old_log) == after
-      if files.pages != before and files.pages != after {
+      io.remove("store/log")
+      io.save("store/pages", files.pages)
+      if files.log is some(left) { _ = recovered_pages(files.pages, left) }
+      expect io.read("store/pages")[page.size..] == after and stored_version() == 1
+
+      is_finished = files.pages[page.size..] == after
+        and page.sealed_number(files.pages[..page.size]) == page.first
+      if files.pages != before and not is_finished {
         io.save("store/pages", files.pages)
         expect open("store", :reading, 2) fails Damaged { .. }
       }
