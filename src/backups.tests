@@ -152,35 +152,53 @@ fn is_part_of(found: [u8?], version: Marks) -> Bool {
   true
 }
 
+// Returns whether all of the copy could be read.
+fn expect_one_version() -> Bool {
+  versions = [oldest, starting] + runs.flat_map(committed => copy committed)
+  var found = copied_marks() catch Damaged(_) { return false }
+  expect versions.any(version => is_part_of(found, version))
+
+  // A mixture gets as many commits as the store did, and what was refused has to stay so.
+  is_whole = not found.has(none)
+  last_mark: u8 = if is_whole { 11 } else { 16 }
+  for mark in u8(11)..=last_mark {
+    var pages = pager.open("copy", :writing, 2)
+    if found.find_where(seen => seen is not none) is some(index) {
+      pages.change(u32(index + 1))[0] = mark
+      found[index] = mark
+    }
+
+    pages.commit()
+    pages.close()
+    expect copied_marks() == found
+  }
+
+  is_whole
+}
+
 test "all that can be read of a copy is of one version, even after changes to the copy" {
   set_time_limit(120s)
   history = each(Origin.all).history()
-  versions = [oldest, starting] + runs.flat_map(committed => copy committed)
   var copier = Copier { rng: random.new(each(1..=2)) }, whole_copies = 0
   for _ in 0..300 {
     copier.save_copy(history)
-    var found = copied_marks() catch Damaged(_) { continue }
-    expect versions.any(version => is_part_of(found, version))
-    if not found.has(none) {
-      whole_copies += 1
-      pager.open("copy", :writing, 2).close()
-      expect copied_marks() == found
-      continue
-    }
-
-    // The copy gets as many commits as the store did, and what was refused has to stay so.
-    for mark in u8(11)..=16 {
-      var pages = pager.open("copy", :writing, 2)
-      if found.find_where(seen => seen is not none) is some(index) {
-        pages.change(u32(index + 1))[0] = mark
-        found[index] = mark
-      }
-
-      pages.commit()
-      pages.close()
-      expect copied_marks() == found
-    }
+    if expect_one_version() { whole_copies += 1 }
   }
 
   expect 30 <= whole_copies <= 270
+}
+
+test "no copy that misses the log, and pauses once between two pages, reads as a mixture" {
+  set_time_limit(120s)
+  var states = each(Origin.all).history().map(files => copy files.pages)
+  states.dedup()
+  io.make_folders("copy")
+  for index, earlier in states {
+    for later in states[index + 1..] {
+      for cut in page.size..min(earlier.size, later.size) by page.size {
+        io.save("copy/pages", concat([earlier[..cut], later[cut..]]))
+        _ = expect_one_version()
+      }
+    }
+  }
 }

@@ -78,11 +78,18 @@ fn advance(from: u8) -> u8 {
   saved
 }
 
+const max_changes = 48
+
+test "the next two tests reach every write" {
+  create_version_1()
+  expect count_changes(() => { _ = advance(1) }) < max_changes
+}
+
 test "a power cut at any write keeps whole commits, and all that were acknowledged" {
   create_version_1()
   Disk.garbles_torn_writes = true
   Disk.shows_freed_blocks = true
-  Disk.power_loss_after = each(0..40)
+  Disk.power_loss_after = each(0..max_changes)
   saved = advance(1)
   Disk.restart(each(0..6))
   expect saved <= stored_version() <= saved + 1
@@ -90,7 +97,7 @@ test "a power cut at any write keeps whole commits, and all that were acknowledg
 
 test "what recovery finds after a failed write or sync survives a power cut" {
   create_version_1()
-  Fs.failing_changes = [each(0..40)]
+  Fs.failing_changes = [each(0..max_changes)]
   saved = advance(1)
   Fs.failing_changes = []
   open("store", :writing, 2).close()
