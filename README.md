@@ -135,9 +135,9 @@ refused without its log. Only `check` looks for that.
 
 `--cache-pages N` bounds the page cache, which is 64 MiB by default. Beyond that, a command takes
 working memory in proportion to the nodes that it visits, and up to 0.2% of the store's size for editions.
-On one machine, 1.6 million nodes took 3 s
-and 156 MB to build and 0.5 s to count, and a pass took 1.2 million nodes down to 57 in 33 s. A pass
-over n options makes up to about 2n² swaps. `reorder` syncs each, so it's slow on a disk that syncs slowly.
+On one machine, 1.6 million nodes took 3 s and 156 MB to build and 0.5 s to count, and a pass took 1.2
+million nodes down to 57 in 33 s. A pass over n options makes up to about 2n² swaps. `reorder` syncs each,
+so it's slow on a disk that syncs slowly.
 
 ## What's proved, and what isn't
 
