@@ -37,6 +37,7 @@ for a closed pipe.
 
 A pass keeps readers out until it ends. So **a script mustn't ask the store a question while it reads
 `reorder --trace`:** the question waits for the pass, and the pass waits for good once the pipe fills.
+Into a file or a pipe, that trace can lag behind the store, so after a kill its last line may not be the last swap.
 
 Rules are made of options, parentheses, `one_of(a, b, …)`, `at_most_one(a, b, …)` and these words, from
 the tightest to the loosest: `not`, `and`, `or`, and then one of `requires`, `excludes` and `iff`.
