@@ -68,6 +68,19 @@ test "a reference keeps its answers through later rules and options" with scenar
   })
 }
 
+test "a reference keeps its choices through a later rule and a pass" with scenarios {
+  scenarios.run(main, autostart: false, () => {
+    expect models("init motor seat battery bell") == ""
+    spring = "# Spring\r\nmotor iff battery\r\n\r\nseat iff bell  # sold as a pack\r\n"
+    expect run_command("s load -", input: spring) == CommandResult {}
+    expect models("save spring") == "" and models("rule 'motor excludes bell'") == ""
+    expect models("reorder") == "11 -> 9 nodes after 23 swaps\n"
+    expect models("choices --at spring --with bell")
+      == "motor open\nseat yes\nbattery open\nbell yes\n"
+    expect models("count --without motor") == "2\n"
+  })
+}
+
 test "a swap changes the order, and leaves references where they are" with scenarios {
   with_scooters(() => {
     _ = models("save spring")
@@ -448,6 +461,14 @@ test "an option that's listed twice is refused, and stays on sale" with scenario
     expect models("rule '{accepted.join("' '")}'") == ""
     expect models("count") == "4\n"
     expect models("choices --with seat") == "red no\nblue no\ngreen yes\nseat yes\n"
+  })
+}
+
+test "an option is listed twice behind any even number of nots" with scenarios {
+  scenarios.run(main, autostart: false, () => {
+    expect models("init motor seat battery bell") == ""
+    expect run_command("s rule 'one_of(seat, not (not (not (not seat))))'")
+      == refusal("line 1, column 14: seat is listed twice")
   })
 }
 

@@ -71,14 +71,15 @@ table Core    | text: Str {
 }
 
 // The ways to write an item around its core.
-table Wording   | before: Str       | after: Str | is_negated: Bool {
-  plain         | ""                | ""         | false
-  parenthesized | "(( "             | "))"       | false
-  not_not       | "not not "        | ""         | false
-  nots_outside  | "not not ("       | ")"        | false
-  nots_apart    | "not (not ("      | "))"       | false
-  negated       | "not ("           | ")"        | true
-  three_nots    | "not (not (not (" | ")))"      | true
+table Wording   | before: Str            | after: Str | is_negated: Bool {
+  plain         | ""                     | ""         | false
+  parenthesized | "(( "                  | "))"       | false
+  not_not       | "not not "             | ""         | false
+  nots_outside  | "not not ("            | ")"        | false
+  nots_apart    | "not (not ("           | "))"       | false
+  negated       | "not ("                | ")"        | true
+  three_nots    | "not (not (not ("      | ")))"      | true
+  four_nots     | "not (not (not (not (" | "))))"     | false
 }
 
 type Item = worded(Core, Wording, is_spaced: Bool) | list(Listing)
