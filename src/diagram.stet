@@ -118,21 +118,17 @@ pub fn Diagram.commit(edit self) {
   claim if @pages.reads_back { old @pages.reads_back }
   claim if succeeds and @pages.reads_back and old @is_sound() { @is_sound() }
 
-  for edit unique in @shape.tables {
-    invariant if @pages.reads_back and old @is_sound() {
-      every option, each in @shape.tables {
-        each.is_valid() and each.ids == (old @shape.tables)[option].ids
-      }
-    }
+  for option in 0..@shape.tables.size {
+    invariant if @pages.reads_back and old @is_sound() { @is_sound() }
 
-    unique.shrink(edit @pages)
+    @shrink_table(u32(option))
   }
 
   blob.save(edit @pages, shape_page, bytes.encode(@shape))
   @pages.commit()
 }
 
-// Frees the pages that an option's hash table no longer needs, as a commit does for them all.
+// Frees the pages that an option's hash table no longer needs.
 pub fn Diagram.shrink_table(edit self, option: OptionId) {
   claim if @pages.reads_back { old @pages.reads_back }
   claim if succeeds and @pages.reads_back and old @is_sound() { @is_sound() }

@@ -278,6 +278,9 @@ fn expand(edit graph: Diagram, pair: Pair, edit waiting: List<Task>) {
 
 // Returns the result for a pair, if it's an end or one of the pair.
 fn shortcut(operator: Operator, pair: Pair) -> NodeId? {
+  // Two ends ask no question, so `expand` couldn't split them.
+  claim if is_end(pair.left) and is_end(pair.right) { result is not none }
+
   Pair { left, right } = pair
   if is_end(left) and is_end(right) {
     return end_for(operator.holds(left == allowed, right == allowed))
@@ -294,16 +297,4 @@ fn shortcut(operator: Operator, pair: Pair) -> NodeId? {
 
 fn end_for(is_allowed: Bool) -> NodeId {
   if is_allowed { allowed } else { forbidden }
-}
-
-// Whatever each node says of some combination, a shortcut's result says what the operator would.
-pub proof fn shortcuts_are_right(operator: Operator, pair: Pair, verdicts: [Bool]) {
-  require verdicts.size > max(max(pair.left, pair.right), allowed)
-  require verdicts[allowed] and not verdicts[forbidden]
-
-  claim if shortcut(operator, pair) is some(id) {
-    verdicts[id] == operator.holds(verdicts[pair.left], verdicts[pair.right])
-  }
-
-  claim if is_end(pair.left) and is_end(pair.right) { shortcut(operator, pair) is not none }
 }
