@@ -1,5 +1,8 @@
-// The two files in a store's folder. `pages` has each page at its own position, and `log` has the
-// changes that haven't been copied there yet. A run that ends normally leaves no log.
+// The files that hold a store. `pages` has each page at its own position, and `log` has the changes
+// that haven't been copied there yet. A run that ends normally leaves no log.
+//
+// The folder may also hold a draft of a log (see redo_log) and the notices of waiting changes (see
+// turns), which aren't part of the store.
 import io
 import ./page { Damaged }
 import ./redo_log { RedoLog }

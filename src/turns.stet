@@ -1,6 +1,12 @@
-// Takes a store's lock. That's the lock on its pages, where readers that overlap could keep a
-// change out for good. So a change that has to wait posts a notice, which is an empty file that it
-// keeps locked, and each run first waits for the notices that it finds. A kill unlocks a notice.
+// Takes a store's lock, which is the lock on its pages. Two more kinds of lock keep the turns fair.
+//
+// Readers that overlap could keep a change out for good. So a change that has to wait posts a
+// notice, which is an empty file that it keeps locked, and each run first waits for the notices
+// that it finds. A kill unlocks a notice.
+//
+// A line of changes could keep a reader out in the same way, and a reader may have no permission to
+// post a notice. So it shares the lock on the folder itself while it waits for the pages, and a
+// waiting change lets those readers in first.
 import io
 import ./page
 
@@ -12,8 +18,7 @@ pub fn lock_to_read(folder: io.Folder, pages: io.File) {
   wait_for(folder, list_notices(folder))
   if try_lock(pages, shared: true) { return }
 
-  // A reader can't post a notice, so it locks the folder to show that it's next.
-  _next = folder.lock(shared: true)
+  _waiting = folder.lock(shared: true)
   pages.lock(shared: true)
 }
 
@@ -26,12 +31,13 @@ pub fn lock_to_change(folder: io.Folder, pages: io.File) {
   // It waits only for lower numbers than its own, so no two changes wait for each other.
   _notice = post_notice(folder, above: ahead.last() else 0)
   wait_for(folder, ahead)
-
-  // Any readers that are next began before it, and a line of changes mustn't keep them out either.
-  no_reader_is_next = folder.lock()
-  _ = take no_reader_is_next
+  let_waiting_readers_in(folder)
   pages.lock()
 }
+
+// Getting the folder's lock shows that they're all in, and so there's no need to keep it. Readers
+// that come later wait for this change's notice instead.
+fn let_waiting_readers_in(folder: io.Folder) { _held = folder.lock() }
 
 // Removes the notices of changes that no longer wait. Only the change that has the store may do
 // this, since a number can be used again once it's free.
