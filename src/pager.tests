@@ -440,7 +440,9 @@ test "an older program's log, which lacks the first page, is recovered as safely
   Disk.garbles_torn_writes = true
   create_version_1()
   var before = io.read("store/pages")
-  var log = redo_log.create(io.Folder.open_to_edit("store"), 3)
+
+  // That program left zeros where the base version now is.
+  var log = redo_log.create(io.Folder.open_to_edit("store"), base_pages: 3, base_version: 0)
   for number in [u32(1), 2] {
     edit bytes = before[Int(number) * page.size..][..page.size]
     log.write(number, bytes)

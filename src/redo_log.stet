@@ -43,7 +43,7 @@ pub type RedoLog {
 data Written { slot: Int, checksum: u64 }
 
 // Starts an empty log, in place of any other.
-pub fn create(folder: io.Folder, base_pages: u32, base_version: page.Version = 0) -> RedoLog {
+pub fn create(folder: io.Folder, base_pages: u32, base_version: page.Version) -> RedoLog {
   salt = Random.bytes(8).load_le64(0)
   var header = page.blank()
   header.store_le64(salt_at, salt)

@@ -23,7 +23,7 @@ fn recovered() -> List<u8> {
 
 // Slots 1 to 3 hold the first transaction, and 4 to 6 the second.
 fn two_commits() -> RedoLog {
-  var log = create(here(), 0)
+  var log = create(here(), base_pages: 0, base_version: 0)
   log.put(0, 10)
   log.put(1, 11)
   log.commit()
@@ -71,7 +71,7 @@ test "a commit doesn't count if one of its pages is an earlier version" {
 test "blocks of an older log aren't replayed" {
   _ = two_commits()
   older = io.read("log")
-  _ = create(here(), 3)
+  _ = create(here(), base_pages: 3, base_version: 7)
   overwrite_from(1, older[page.size..])
   expect recovered().is_empty()
 }

@@ -12,6 +12,8 @@ type SmallLimit = Int where 1 <= it <= 24
 
 type Action =
   | add_rule(Formula)
+  // A drawn Formula is seldom `listed`, and the other kinds mostly make few nodes or are refused.
+  // With a case of its own it's drawn often, so that diagrams outgrow their limits.
   | add_dense_rule(u16)
   | save(Season)
   | restore(Season)
@@ -88,7 +90,7 @@ fn Model.apply(edit self, action: Action, was: [Letter], order: [Letter]) {
 fn Store.apply(edit self, action: Action) {
   match action {
     :add_rule(formula) => _ = @add_rules(formula.text())
-    :add_dense_rule(seed) => _ = @add_rules(Formula.listed(seed).text())
+    :add_dense_rule(seed) => @apply(:add_rule(:listed(seed)))
     :save(season) => @save(season.name)
     :restore(season) => @restore(season.name)
     :drop(season) => @drop(season.name)
