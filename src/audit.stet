@@ -4,7 +4,6 @@ import ./blob
 import ./diagram { Diagram }
 import ./node { Node, NodeId }
 import ./page { Damaged }
-import ./pager
 import ./unique_table
 
 // `roots` are the references that the diagram's owner holds, and `owner_pages` are its own pages.
@@ -26,12 +25,12 @@ pub fn verify(edit graph: Diagram, roots: [NodeId], owner_pages: [page.Number]) 
 // Returns the pages that nothing else owns. One that has leaked shows up as a page of bad nodes.
 fn node_pages(edit graph: Diagram, owner_pages: [page.Number]) -> List<page.Number> {
   var left = BitSet()
-  _ = left.add_range(pager.header_page + 1, graph.pages.page_count())
+  _ = left.add_range(page.first + 1, graph.pages.page_count())
   for number in blob.page_numbers(edit graph.pages, diagram.shape_page) + owner_pages {
     cross_off(edit left, number)
   }
 
-  for number in graph.pages.own_pages() { cross_off(edit left, number) }
+  for number in graph.pages.sheet_pages() { cross_off(edit left, number) }
   for unique in graph.shape.tables {
     for number in unique.page_numbers { cross_off(edit left, number) }
   }

@@ -4,8 +4,8 @@
 //
 // The list is a tree of links. The header has those of the first pages, and the rest are in two
 // levels of sheets, which are pages of links. A link that was never set stands for edition 0, which
-// is what older programs wrote.
-import ./header
+// is what every page had before there were editions.
+import ./header { Header }
 import ./page { Damaged, Edition }
 import ./page_files { PageFiles }
 
@@ -14,20 +14,19 @@ data Link { number: page.Number, edition: Edition }
 const link_size = 8
 const per_sheet = page.payload_size / link_size
 const upper_sheets = header.max_pages.ceil_div(per_sheet * per_sheet)
-const direct_pages = (page.payload_size - header.links_at) / link_size - upper_sheets
+const direct_pages = header.links_size / link_size - upper_sheets
 
 pub type Editions {
   // The edition of the open transaction, and the pages that it has written.
   current: Edition,
   written: Set<page.Number> = Set(),
-  // The sheets that have been read so far. The header's links are here too, under its number.
+  // The sheets that have been read so far, as the open transaction has them. The header's links are
+  // here too, under its number.
   sheets: Map<page.Number, List<u8>>,
 }
 
-pub fn open(files: PageFiles) -> Editions {
-  bytes = read_linked(files, Link { number: page.first, edition: 0 })
-  links = copy bytes[header.links_at..page.payload_size]
-  Editions { current: page.edition(bytes) +% 1, sheets: Map.of_pairs([(page.first, links)]) }
+pub fn open(head: Header) -> Editions {
+  Editions { current: head.edition +% 1, sheets: Map.of_pairs([(page.first, head.links)]) }
 }
 
 pub fn Editions.read(edit self, files: PageFiles, number: page.Number) -> List<u8> {
@@ -36,23 +35,31 @@ pub fn Editions.read(edit self, files: PageFiles, number: page.Number) -> List<u
   read_linked(files, Link { number, edition })
 }
 
-// Makes a page part of the open transaction, just before it's written.
-pub fn Editions.enter(edit self, number: page.Number, edit bytes: [u8]) {
-  if number == page.first { return }
+// Adds a page to the open transaction.
+pub fn Editions.write(edit self, edit files: PageFiles, number: page.Number, edit bytes: [u8]) {
   page.set_edition(edit bytes, @current)
   @written.add(number)
+  files.write(number, edit bytes)
 }
 
-// Ends the transaction's list, once only its header is still to be written.
-pub fn Editions.finish(edit self, edit files: PageFiles, edit first_page: [u8]) {
+// Commits the pages that have been written, with the sheets and the header that lead to them.
+pub fn Editions.commit(edit self, edit files: PageFiles, edit head: Header) {
+  claim if succeeds { PageFiles.commit returned _ }
+
+  for sheet in @link_written_pages(files, edit head) { @write_sheet(edit files, sheet) }
+  head.write(edit files, @current, @sheets[page.first])
+  @current +%= 1
+  files.commit()
+}
+
+// Renews each link on the way to a page that has been written. Returns the sheets that changed.
+fn Editions.link_written_pages(edit self, files: PageFiles, edit head: Header) -> Set<page.Number> {
   var changed = Set<page.Number>()
   for number in replace(edit @written, Set()) {
     route = route_to(number)
     var holder = page.first
     for index in route.through {
-      link = @link(holder, index)
-      sheet = if link.is_unset() { header.add_page(edit first_page) } else { link.number }
-      if link.is_unset() { @sheets[sheet] = page.blank() } else { @load_sheet(files, link) }
+      sheet = @load_or_add_sheet(files, edit head, @link(holder, index))
       @renew_link(holder, index, sheet)
       changed.add(sheet)
       holder = sheet
@@ -61,27 +68,19 @@ pub fn Editions.finish(edit self, edit files: PageFiles, edit first_page: [u8]) 
     @renew_link(holder, route.index, number)
   }
 
-  for sheet in changed {
-    page.set_edition(edit @sheets[sheet], @current)
-    files.write(sheet, edit @sheets[sheet])
-  }
-
-  first_page[header.links_at..page.payload_size].copy_from(@sheets[page.first])
-  page.set_edition(edit first_page, @current)
-  @current +%= 1
+  changed
 }
 
 // Returns the number of every sheet.
-pub fn Editions.page_numbers(edit self, files: PageFiles) -> List<page.Number> {
+pub fn Editions.sheet_pages(edit self, files: PageFiles) -> List<page.Number> {
   upper = @sheets_below(files, page.first, direct_pages, direct_pages + upper_sheets)
   upper + upper.flat_map(sheet => @sheets_below(files, sheet, 0, per_sheet))
 }
 
-// The header says which version the store is, so any edition of that page will do.
 fn read_linked(files: PageFiles, link: Link) -> List<u8> {
   var bytes = page.blank()
   files.read(link.number, edit bytes)
-  if link.number != page.first and page.edition(bytes) != link.edition {
+  if page.edition(bytes) != link.edition {
     fail Damaged {
       what: "page {link.number} is of another version, as in a copy that was made during a change",
     }
@@ -133,6 +132,28 @@ fn Editions.sheets_below(
 
 fn Editions.load_sheet(edit self, files: PageFiles, link: Link) {
   if not @sheets.has(link.number) { @sheets[link.number] = read_linked(files, link) }
+}
+
+// Returns the sheet that a link leads to, or a new one at the end of the store if it's unset.
+fn Editions.load_or_add_sheet(
+  edit self,
+  files: PageFiles,
+  edit head: Header,
+  link: Link,
+) -> page.Number {
+  if not link.is_unset() {
+    @load_sheet(files, link)
+    return link.number
+  }
+
+  sheet = head.add_page()
+  @sheets[sheet] = page.blank()
+  sheet
+}
+
+fn Editions.write_sheet(edit self, edit files: PageFiles, sheet: page.Number) {
+  page.set_edition(edit @sheets[sheet], @current)
+  files.write(sheet, edit @sheets[sheet])
 }
 
 fn Link.is_unset(self) -> Bool { @number == 0 }

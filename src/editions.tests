@@ -34,7 +34,7 @@ test "any one page or sheet of an earlier or a later version is refused" {
   var created = pager.open("store", :creating, 2)
   for _ in 0..960 { _ = created.allocate() }
   created.commit()
-  expect created.own_pages() == [961, 962, 963]
+  expect created.sheet_pages() == [961, 962, 963]
   created.close()
 
   (earlier, later) = (pages_after_marking(1), pages_after_marking(2))

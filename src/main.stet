@@ -26,12 +26,12 @@ claim never uses Pager.suppose except [
   Diagram.add_node,
 ]
 
-// No page gets around the check of its edition.
+// No page gets around the check of its edition, but the header that all the others go by.
 claim never uses PageFiles.read except [
-  editions.open,
+  header.read,
   Editions.read,
-  Editions.finish,
-  Editions.page_numbers,
+  Editions.commit,
+  Editions.sheet_pages,
 ]
 
 // No other command makes a pass.

@@ -2,16 +2,15 @@
 // transaction may be larger than the cache, since an evicted page goes to the log.
 import io
 import ./editions { Editions }
-import ./header { first_free_at, mark, page_count_at, stamp_at }
+import ./header { Header }
 import ./page { Damaged }
 import ./page_files { Access, PageFiles }
-
-pub const header_page = page.first
 
 pub type CachePages = Int where it >= 1
 
 pub type Pager {
   files: PageFiles,
+  head: Header,
   editions: Editions,
   capacity: CachePages,
   frames: List<Frame> = [],
@@ -31,18 +30,8 @@ data Frame { number: page.Number, bytes: List<u8>, is_dirty: Bool = false, was_u
 
 pub fn open(folder: Path, access: Access, capacity: CachePages) -> Pager {
   var files = page_files.open(folder, access)
-  if access is :creating {
-    var bytes = page.blank()
-    bytes[..mark.size].copy_from(mark)
-    bytes.store_le32(page_count_at, 1)
-    files.write(header_page, edit bytes)
-  }
-
-  var pager = Pager { editions: editions.open(files), files, capacity }
-  if not pager.view(header_page, header.is_known) {
-    fail Damaged { what: "its format isn't one that this version knows" }
-  }
-
+  head = if access is :creating { Header() } else { header.read(files) }
+  var pager = Pager { editions: editions.open(head), files, head, capacity }
   if access is :writing and pager.files.has_older_log() { pager.recover_older_log() }
   pager
 }
@@ -50,7 +39,10 @@ pub fn open(folder: Path, access: Access, capacity: CachePages) -> Pager {
 // Its pages get an edition before they're copied, or else a backup that was made meanwhile couldn't
 // tell them from those that they replace.
 fn Pager.recover_older_log(edit self) {
-  for number in @files.logged_numbers() { _ = @change(number) }
+  for number in @files.logged_numbers() {
+    if number != page.first { _ = @change(number) }
+  }
+
   @commit()
   @files.checkpoint()
 }
@@ -88,37 +80,27 @@ fn Pager.overwrite(edit self, number: page.Number) -> edit [u8] fails Damaged | 
   @change(number)
 }
 
-pub fn Pager.page_count(edit self) -> u32 {
-  @view(header_page, bytes => bytes.load_le32(page_count_at))
-}
+pub fn Pager.page_count(self) -> u32 { @head.page_count }
 
 // The pages that list the others' editions.
-pub fn Pager.own_pages(edit self) -> List<page.Number> { @editions.page_numbers(@files) }
+pub fn Pager.sheet_pages(edit self) -> List<page.Number> { @editions.sheet_pages(@files) }
 
 // Returns a page of zeros.
 pub fn Pager.allocate(edit self) -> page.Number {
-  var number = @first_free()
-  if number != 0 {
-    next = @next_free(number)
-    @change(header_page).store_le32(first_free_at, next)
-  } else {
-    number = header.add_page(edit @change(header_page))
-  }
-
+  var number = @head.first_free
+  if number != 0 { @head.first_free = @next_free(number) } else { number = @head.add_page() }
   _ = @overwrite(number)
   number
 }
 
 pub fn Pager.free(edit self, number: page.Number) {
-  next = @first_free()
+  next = @head.first_free
   @overwrite(number).store_le32(0, next)
-  @change(header_page).store_le32(first_free_at, number)
+  @head.first_free = number
 }
 
 // The free pages are in a linked list, which ends with 0.
-pub fn Pager.first_free(edit self) -> page.Number {
-  @view(header_page, bytes => bytes.load_le32(first_free_at))
-}
+pub fn Pager.first_free(self) -> page.Number { @head.first_free }
 
 pub fn Pager.next_free(edit self, number: page.Number) -> page.Number {
   @view(number, bytes => bytes.load_le32(0))
@@ -128,17 +110,8 @@ pub fn Pager.next_free(edit self, number: page.Number) -> page.Number {
 pub fn Pager.commit(edit self) {
   claim if succeeds { PageFiles.commit returned _ }
 
-  // The stamp is random, since a counter would match in two copies that went different ways.
-  @change(header_page).store_le64(stamp_at, Random.bytes(8).load_le64(0))
-  @change(header_page)[..mark.size].copy_from(mark)
-  for number in @dirty.keys() {
-    if number != header_page { @write_out(@frame_of[number] - 1) }
-  }
-
-  header_frame = @frame_of[header_page] - 1
-  @editions.finish(edit @files, edit @frames[header_frame].bytes)
-  @write_out(header_frame)
-  @files.commit()
+  for number in @dirty.keys() { @write_out(@frame_of[number] - 1) }
+  @editions.commit(edit @files, edit @head)
 }
 
 // Empties the log if it has outgrown the cache. Call this only just after a commit.
@@ -189,8 +162,7 @@ fn Pager.evict(edit self) -> Size {
 
 fn Pager.write_out(edit self, index: Size) {
   edit frame = @frames[index]
-  @editions.enter(frame.number, edit frame.bytes)
-  @files.write(frame.number, edit frame.bytes)
+  @editions.write(edit @files, frame.number, edit frame.bytes)
   frame.is_dirty = false
   @dirty.swap_remove(frame.number)
 }

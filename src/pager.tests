@@ -129,7 +129,7 @@ test "a page reads back as it was last written, and is never handed out twice" (
     match action {
       :allocate => {
         number = pager.allocate()
-        expect number != header_page and not filled.has(number)
+        expect number != page.first and not filled.has(number)
         filled[number] = 0
       }
       :free(index) => if numbers.get(Int(index) % 6) is some(number) {

@@ -199,7 +199,7 @@ pub fn Store.close(take self) { (take @graph).close() }
 
 pub fn Store.node_count(self) -> Size { @graph.node_count() }
 
-pub fn Store.page_count(edit self) -> Int { @graph.pages.page_count() }
+pub fn Store.page_count(self) -> Int { @graph.pages.page_count() }
 
 // It's none if adding rules never makes a pass.
 pub fn Store.threshold(self) -> Threshold? {
@@ -452,9 +452,9 @@ pub fn Store.choices(edit self, selection: Selection) -> List<(Text, Choice)>? {
 }
 
 pub fn Store.verify(edit self) {
-  own_pages = blob.page_numbers(edit @graph.pages, catalog_page)
+  catalog_pages = blob.page_numbers(edit @graph.pages, catalog_page)
   roots = @catalog.references.map((_, reference) => reference.root) + [@catalog.current]
-  audit.verify(edit @graph, roots, own_pages)
+  audit.verify(edit @graph, roots, catalog_pages)
 }
 
 // Even a change that frees no nodes calls this, since an interrupted `reorder` may have.
