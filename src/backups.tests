@@ -4,6 +4,7 @@ import io
 import random { Rng }
 import system { FakeDisk }
 import ./page { Damaged }
+import ./page_files
 import ./pager { Pager }
 import ./redo_log
 
@@ -174,6 +175,13 @@ fn expect_one_version() -> Bool {
   }
 
   is_whole
+}
+
+test "a refused init leaves a store from before editions in that format" {
+  Origin.killed_older_program.make_store()
+  before = (io.read("store/pages"), io.read("store/log"))
+  expect pager.open("store", :creating, 2) fails page_files.OpenError.store_exists
+  expect (io.read("store/pages"), io.read("store/log")) == before
 }
 
 test "all that can be read of a copy is of one version, even after changes to the copy" {

@@ -21,13 +21,10 @@ pub type PageFiles {
   log: RedoLog? = none,
 }
 
-// Waits for the store's lock, and opens it as of its last commit.
+// Waits for the store's lock, and opens its files as of their last commit. A log that an earlier
+// run left is only read here, so a change has to recover it before it writes (see recovery).
 pub fn open(path: Path, access: Access) -> PageFiles {
-  // A reader leaves recovery to the next writer, and nobody looks at the log without the lock.
-  claim if access is :reading {
-    PageFiles.recover never called and io.Folder.open_to_write never called
-  }
-
+  // Nobody looks at the log without the lock.
   claim before redo_log.open(_) {
     turns.lock_to_read returned _ or turns.lock_to_change returned _
   }
@@ -43,11 +40,6 @@ pub fn open(path: Path, access: Access) -> PageFiles {
     fail Damaged { what: "its log doesn't fit its pages. If those are a backup, remove the log" }
   }
 
-  if access is not :reading { files.recover() }
-
-  is_blank = files.pages.size() == 0 and files.logged_pages() == 0
-  if access is :creating and not is_blank { fail OpenError.store_exists }
-  if access is not :creating and is_blank { fail OpenError.no_store }
   files
 }
 
@@ -105,17 +97,19 @@ fn PageFiles.stored_version(self) -> page.Version? {
   page.checksum(bytes)
 }
 
-// An older program's log is left for the pager, which has to add a commit to it first.
-fn PageFiles.recover(edit self) {
-  if @logged_pages() > 0 and edit @log is some(log) { log.save_again(@folder) }
-  if not @has_older_log() { @checkpoint() }
+// Whether no commit has ever been made, so that there's no store yet.
+pub fn PageFiles.is_blank(self) -> Bool { @pages.size() == 0 and @logged_pages() == 0 }
+
+// Makes the commits in an earlier run's log durable, and lets this run add to them.
+pub fn PageFiles.save_log_again(edit self) {
+  if edit @log is some(log) { log.save_again(@folder) }
 }
 
-// Whether the log's last commit is from before pages had editions. It may even lack the first page.
-pub fn PageFiles.has_older_log(self) -> Bool {
-  log = @log else return false
+// The edition that a page has in the log. It's none if the log lacks that page.
+pub fn PageFiles.logged_edition(self, number: page.Number) -> page.Edition? {
+  log = try @log
   var bytes = page.blank()
-  @logged_pages() > 0 and (not log.read(page.first, edit bytes) or page.edition(bytes) == 0)
+  if log.read(number, edit bytes) { page.edition(bytes) } else { none }
 }
 
 pub fn PageFiles.logged_numbers(self) -> List<page.Number> {

@@ -60,7 +60,7 @@ test "at no point in a change or a recovery is a file written that's more open t
 
 // Opens the store, and keeps it for a while. Returns when it got in.
 fn visit(access: Access, stay: Duration) -> MonotonicTime {
-  _files = open("store", access)
+  _pages = pager.open("store", access, 2)
   entered = Clock.monotonic()
   _ = tasks.sleep(stay)
   entered

@@ -4,7 +4,8 @@ import io
 import ./editions { Editions }
 import ./header { Header }
 import ./page { Damaged }
-import ./page_files { Access, PageFiles }
+import ./page_files { Access, OpenError, PageFiles }
+import ./recovery
 
 pub type CachePages = Int where it >= 1
 
@@ -29,22 +30,20 @@ pub type Pager {
 data Frame { number: page.Number, bytes: List<u8>, is_dirty: Bool = false, was_used: Bool = true }
 
 pub fn open(folder: Path, access: Access, capacity: CachePages) -> Pager {
-  var files = page_files.open(folder, access)
-  head = if access is :creating { Header() } else { header.read(files) }
-  var pager = Pager { editions: editions.open(head), files, head, capacity }
-  if access is :writing and pager.files.has_older_log() { pager.recover_older_log() }
-  pager
-}
-
-// Its pages get an edition before they're copied, or else a backup that was made meanwhile couldn't
-// tell them from those that they replace.
-fn Pager.recover_older_log(edit self) {
-  for number in @files.logged_numbers() {
-    if number != page.first { _ = @change(number) }
+  // A reader leaves recovery to the next change.
+  claim if access is :reading {
+    recovery.recover never called and io.Folder.open_to_write never called
   }
 
-  @commit()
-  @files.checkpoint()
+  var files = page_files.open(folder, access)
+  if access is not :reading { recovery.recover(edit files, access) }
+
+  is_blank = files.is_blank()
+  if access is :creating and not is_blank { fail OpenError.store_exists }
+  if access is not :creating and is_blank { fail OpenError.no_store }
+
+  head = if is_blank { Header() } else { header.read(files) }
+  Pager { editions: editions.open(head), files, head, capacity }
 }
 
 // Adds a fact about what was just read to those that the proofs take on trust. It does nothing.

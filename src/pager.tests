@@ -435,7 +435,7 @@ test "whatever stops a change, and then its recovery, pages with no log are whol
   }
 }
 
-test "an older program's log, which lacks the first page, is recovered as safely" {
+test "a log from before stamps, which lacks the first page, is recovered as safely" {
   fault = each(Fault.all)
   Disk.garbles_torn_writes = true
   create_version_1()

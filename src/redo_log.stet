@@ -25,11 +25,11 @@ const digest_at = 16
 
 pub type RedoLog {
   file: io.File,
-  // Tells this log's commits from an older log's, whose blocks a power cut may bring back.
+  // Tells this log's commits from an earlier log's, whose blocks a power cut may bring back.
   salt: u64,
   // How many pages the store had when the log began. The log has every page past those.
   pub readonly base_pages: u32,
-  // The store's version when the log began. It's 0 in a new store, or if an older program made it.
+  // The store's version when the log began. It's 0 in a new store, and in a log from before stamps.
   base_version: page.Version,
   // The version that each commit made.
   versions: Set<page.Version> = Set(),
@@ -124,11 +124,14 @@ pub fn RedoLog.fits(self, first_page: [u8]) -> Bool {
   number != page.first or @continues(page.checksum(first_page))
 }
 
-// Whether the log starts from this version of the store, or leads through it. An older program's
-// log doesn't say where it starts, so it's taken on trust.
+// Whether the log starts from this version of the store, or leads through it.
 fn RedoLog.continues(self, version: page.Version) -> Bool {
-  version == @base_version or @versions.has(version) or (@base_pages > 0 and @base_version == 0)
+  version == @base_version or @versions.has(version) or @is_from_before_stamps()
 }
+
+// Until each commit stamped the header, a log didn't say which version it starts from. So such a
+// log is taken on trust.
+fn RedoLog.is_from_before_stamps(self) -> Bool { @base_pages > 0 and @base_version == 0 }
 
 // Reads the latest version of a page, and returns false if the log has none.
 pub fn RedoLog.read(self, number: page.Number, edit bytes: [u8]) -> Bool {

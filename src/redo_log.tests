@@ -76,7 +76,7 @@ test "blocks of an older log aren't replayed" {
   expect recovered().is_empty()
 }
 
-test "a log that an older program made, with no base version, fits any pages" {
+test "a log from before stamps, which has no base version, fits any pages" {
   (base_pages, base_version, fits) = each((3, 0, true), (3, 7, true), (3, 8, false), (0, 0, false))
   _ = create(here(), u32(base_pages), u64(base_version))
   log = open(here()) else panic("the test made a log")
