@@ -12,8 +12,9 @@ import ./page { Damaged }
 import ./page_files { Access, OpenError, PageFiles }
 import ./pager { CachePages, Pager }
 import ./query { Choice }
+import ./refusal { Refusal }
 import ./sift
-import ./store { Refusal, Selection, Store }
+import ./store { Selection, Store }
 import ./unique_table { UniqueTable }
 
 // The proofs follow every write of a node, and take nothing on trust but what these read back.

@@ -1,10 +1,9 @@
 // The engine: a diagram, the names of its options, and the roots that hold it. A change lasts only
 // once it's committed. After any failure, close the store, which discards the rest.
 import big { Nat }
-import bytes { Bytes }
 import ./audit
-import ./auto { Setting, Threshold, Trigger }
-import ./blob
+import ./auto { Setting, Threshold }
+import ./catalog { Catalog, saved_shares }
 import ./diagram { Diagram }
 import ./logic
 import ./model { Combination, Meaning, share }
@@ -13,29 +12,10 @@ import ./page { Damaged }
 import ./page_files { Access }
 import ./pager { CachePages }
 import ./query { Choice }
+import ./reference { Reference, is_numbered }
+import ./refusal { Refusal }
 import ./rule
 import ./sift
-
-const catalog_page: page.Number = diagram.shape_page + 1
-
-data Catalog {
-  // These are in the order that they were declared, which is that of their ids.
-  options: Map<Text, OptionId> = Map(),
-  // The root of the combinations that all the rules allow.
-  current: NodeId = node.allowed,
-  references: Map<Text, Reference> = Map(),
-  trigger: Trigger = Trigger {},
-}
-
-// A root as it was once saved. It covers only the options that had been declared by then.
-data Reference {
-  root: NodeId,
-  option_count: Size,
-  // The name that an option had then, for each that has been renamed since.
-  former_names: Map<OptionId, Text> = Map(),
-}
-
-Catalog is Bytes { is_saved = true }
 
 pub type Store { graph: Diagram, catalog: Catalog }
   // Only `drop` removes a reference, and only `rename` changes one.
@@ -72,59 +52,6 @@ spec fn Store.is_sound(self) -> Bool {
     and @catalog.has_sound_names()
 }
 
-spec fn Catalog.has_sound_names(self) -> Bool {
-  is_numbered(@options) and every _, saved in @references { saved.has_sound_names(@options) }
-}
-
-// Each option has one name, and a map has no name twice.
-spec fn is_numbered(options: Map<Text, OptionId>) -> Bool {
-  every index, entry in options.entry_list() { entry.value == index }
-}
-
-// What a reference calls an option, given the names that the options have now.
-spec fn Reference.name_of(self, options: Map<Text, OptionId>, option: Int) -> Text? {
-  if option >= @option_count { return none }
-  if OptionId.of(option) is some(id) and @former_names.get(id) is some(former) { return former }
-  options.entry_list().get(option)?.key
-}
-
-// It has a different name for each of its options, and none for any other.
-spec fn Reference.has_sound_names(self, options: Map<Text, OptionId>) -> Bool {
-  @option_count <= options.size
-    and (every option, _ in @former_names { option < @option_count })
-    and every second in 0..@option_count {
-      every first in 0..second { @name_of(options, first) != @name_of(options, second) }
-    }
-}
-
-spec fn Catalog.keeps_saved(self, was: Catalog) -> Bool {
-  every name, saved in was.references {
-    @references.get(name) is some(kept)
-      and kept.root == saved.root
-      and kept.option_count == saved.option_count
-      and if is_numbered(was.options) and saved.option_count <= was.options.size {
-        every option in 0..saved.option_count {
-          kept.name_of(@options, option) == saved.name_of(was.options, option)
-        }
-      }
-  }
-}
-
-proof fn keeping_names(now: Catalog, was: Catalog) {
-  require was.has_sound_names(), now.keeps_saved(was), now.options.size == was.options.size
-  require every name, kept in now.references {
-    was.references.has(name) and every option, _ in kept.former_names { option < kept.option_count }
-  }
-
-  claim every _, kept in now.references { kept.has_sound_names(now.options) }
-}
-
-spec fn saved_shares(references: Map<Text, Reference>, id: NodeId) -> Int {
-  claim result >= 0 and every _, saved in references { result >= share(id, saved.root) }
-
-  references.entry_list().sum(entry => share(id, entry.value.root))
-}
-
 spec fn Store.allowed(self) -> Meaning { @graph.model.meaning(@catalog.current) }
 
 spec fn Store.keeps_references(self, was: Store) -> Bool {
@@ -136,36 +63,6 @@ spec fn Store.keeps_references(self, was: Store) -> Bool {
 // Which models a query is about: those of a saved reference, or else of the current rules.
 pub data Selection { reference: Text? = none, having: List<Text> = [], lacking: List<Text> = [] }
 
-pub type Refusal =
-  | bad_name(Text)
-  | option_exists(Text)
-  | unknown_option(Text)
-  | later_option(Text)
-  | later_name(name: Text, former: Text)
-  | reference_exists(Text)
-  | unknown_reference(Text)
-  | picked_both_ways(Text)
-  | nothing_below(Text)
-  | no_model_left(line: Int)
-
-pub Refusal is Shown {
-  fn text(self) -> Text {
-    match self {
-      :bad_name(name) =>
-        "\"{name}\" can't be a name: use letters, digits and _ . - and no word of the rule language"
-      :option_exists(name) => "there's already an option named {name}"
-      :unknown_option(name) => "no option is named {name}"
-      :later_option(name) => "{name} was declared after that reference was saved"
-      :later_name(name, former) => "{name} was named {former} when that reference was saved"
-      :reference_exists(name) => "there's already a reference named {name}"
-      :unknown_reference(name) => "no reference is named {name}"
-      :picked_both_ways(name) => "a model can't be both with and without {name}"
-      :nothing_below(name) => "{name} is asked last, so there's nothing to swap it with"
-      :no_model_left(line) => "line {line}: this rule would leave no valid model"
-    }
-  }
-}
-
 pub fn open(folder: Path, access: Access, cache: CachePages) -> Store {
   claim if succeeds and access is :creating {
     result.is_sound() and result.allowed() == :always(true)
@@ -174,24 +71,23 @@ pub fn open(folder: Path, access: Access, cache: CachePages) -> Store {
   pages = pager.open(folder, access, cache)
   if access is :creating {
     var graph = diagram.create(pages)
-    if graph.pages.allocate() != catalog_page { panic("a new diagram has one page") }
-    return Store { graph, catalog: Catalog {} }
+    empty = catalog.create(edit graph.pages)
+    return Store { graph, catalog: empty }
   }
 
   var graph = diagram.open(pages)
-  saved = blob.load(edit graph.pages, catalog_page)
-  catalog = bytes.try_decode<Catalog>(saved) else fail Damaged { what: "its names can't be read" }
-  if catalog.options.size != graph.option_count() {
+  loaded = catalog.load(edit graph.pages)
+  if loaded.options.size != graph.option_count() {
     fail Damaged { what: "its names don't match its levels" }
   }
 
-  Store { graph, catalog }
+  Store { graph, catalog: loaded }
 }
 
 pub fn Store.commit(edit self) {
   claim if succeeds { Diagram.commit returned _ }
 
-  blob.save(edit @graph.pages, catalog_page, bytes.encode(@catalog))
+  @catalog.save(edit @graph.pages)
   @graph.commit()
 }
 
@@ -216,7 +112,7 @@ pub fn Store.set_auto(edit self, setting: Setting) { @catalog.trigger.setting = 
 
 pub fn Store.declare(edit self, names: [Text]) {
   for name in names {
-    @check_new_name(name)
+    @catalog.check_new_name(name)
     @catalog.options[name] = @graph.add_option()
   }
 
@@ -240,45 +136,8 @@ pub fn Store.rename(edit self, old_name: Str, new_name: Str) {
     }
   }
 
-  renamed = @option_named(@current(), old_name)
-  @check_new_name(new_name)
-
-  // A reference's answers never change, so it keeps the name that it was saved with.
-  for _, edit saved in @catalog.references {
-    invariant every name, before in old @catalog.references {
-      @catalog.references.get(name) is some(now)
-        and now.root == before.root
-        and now.option_count == before.option_count
-        and every option: OptionId {
-          now.former_names.get(option)
-            == if option == renamed
-                and option < before.option_count
-                and not _rest.has(name)
-                and not before.former_names.has(option) {
-                  some(Text(old_name))
-                } else {
-                  before.former_names.get(option)
-                }
-        }
-    }
-
-    if renamed < saved.option_count and not saved.former_names.has(renamed) {
-      saved.former_names[renamed] = old_name
-    }
-  }
-
-  // The map is built again, since its entries have to stay in the order of their ids.
-  @catalog.options = Map.of(@catalog.options.entry_list(), entry => {
-    (if entry.value == renamed { Text(new_name) } else { entry.key }, entry.value)
-  })
-
-  proof if (old @catalog).has_sound_names() { keeping_names(@catalog, old @catalog) }
+  @catalog.rename(old_name, new_name)
   @lower_mark()
-}
-
-fn Store.check_new_name(self, name: Str) {
-  if not rule.is_name(name) { fail Refusal.bad_name(name) }
-  if @catalog.options.has(name) { fail Refusal.option_exists(name) }
 }
 
 // Adds the rule on each line. Returns the passes that it made, each with the line that it followed.
@@ -334,12 +193,12 @@ spec fn Store.narrows(self, before: Meaning, rules: [(Int, rule.Rule)]) -> Bool 
 
 // Keeps the combinations that are allowed now, under a name.
 pub fn Store.save(edit self, name: Str) {
-  claim if succeeds { @catalog.references.get(name) == @current() }
+  claim if succeeds { @catalog.references.get(name) == @catalog.present() }
 
   if not rule.is_name(name) { fail Refusal.bad_name(name) }
   if @catalog.references.has(name) { fail Refusal.reference_exists(name) }
   @graph.retain(@catalog.current)
-  @catalog.references[name] = @current()
+  @catalog.references[name] = @catalog.present()
   @lower_mark()
 }
 
@@ -347,7 +206,7 @@ pub fn Store.save(edit self, name: Str) {
 pub fn Store.restore(edit self, name: Str) {
   claim if succeeds { @catalog.references.get(name)?.root == @catalog.current }
 
-  root = @reference_named(name).root
+  root = @catalog.reference_named(name).root
   @graph.retain(root)
   @graph.release(replace(edit @catalog.current, root))
   @lower_mark()
@@ -358,7 +217,7 @@ pub fn Store.drop(edit self, name: Str) {
     kept == name or @catalog.references.get(kept) == saved
   }
 
-  root = @reference_named(name).root
+  root = @catalog.reference_named(name).root
   @catalog.references.retain((other, _) => other != name)
   @graph.release(root)
   @lower_mark()
@@ -366,7 +225,7 @@ pub fn Store.drop(edit self, name: Str) {
 
 // Returns each reference's name and root, in the order that they were saved.
 pub fn Store.references(self) -> List<(Text, NodeId)> {
-  @catalog.references.map((name, reference) => (Text(name), reference.root))
+  @catalog.references.map((name, saved) => (Text(name), saved.root))
 }
 
 // Returns each option's name and its number of nodes, in the order that they're asked.
@@ -377,7 +236,7 @@ pub fn Store.order(self) -> List<(Text, Size)> {
 
 // Swaps an option with the one that's asked next.
 pub fn Store.swap(edit self, name: Str) {
-  level = @graph.levels[@option_named(@current(), name)]
+  level = @graph.levels[@catalog.option_named(name)]
   if level + 1 == @graph.option_count() { fail Refusal.nothing_below(name) }
   @graph.swap(level)
   @lower_mark()
@@ -444,30 +303,21 @@ pub fn Store.choices(edit self, selection: Selection) -> List<(Text, Choice)>? {
   subject = @subject_of(selection)
   picks = @picks(subject, selection)
   found = try query.choices(edit @graph, subject.root, picks)
-  var named = @catalog.options.map(
-    (name, option) => (Text(subject.former_names.get(option) else name), found[option])
-  )
+  var named =
+    @catalog.options.map((name, option) => (subject.name_for(option, name), found[option]))
   named.truncate(subject.option_count)
   named
 }
 
 pub fn Store.verify(edit self) {
-  catalog_pages = blob.page_numbers(edit @graph.pages, catalog_page)
-  roots = @catalog.references.map((_, reference) => reference.root) + [@catalog.current]
+  catalog_pages = catalog.page_numbers(edit @graph.pages)
+  roots = @catalog.references.map((_, saved) => saved.root) + [@catalog.current]
   audit.verify(edit @graph, roots, catalog_pages)
 }
 
 // Even a change that frees no nodes calls this, since an interrupted `reorder` may have.
 fn Store.lower_mark(edit self) {
   @catalog.trigger.mark = min(@catalog.trigger.mark, @node_count())
-}
-
-fn Store.current(self) -> Reference {
-  Reference { root: @catalog.current, option_count: @catalog.options.size }
-}
-
-fn Store.reference_named(self, name: Str) -> Reference {
-  @catalog.references.get(name) else fail Refusal.unknown_reference(name)
 }
 
 fn Store.subject_of(self, selection: Selection) -> Reference {
@@ -477,11 +327,15 @@ fn Store.subject_of(self, selection: Selection) -> Reference {
     } else {
       result.root == @catalog.current
         and result.option_count == @catalog.options.size
-        and result.former_names.is_empty()
+        and result.has_present_names()
     }
   }
 
-  if selection.reference is some(name) { @reference_named(name) } else { @current() }
+  if selection.reference is some(name) {
+    @catalog.reference_named(name)
+  } else {
+    @catalog.present()
+  }
 }
 
 fn Store.picks(self, subject: Reference, selection: Selection) -> List<Bool?> {
@@ -521,7 +375,7 @@ fn Store.picks(self, subject: Reference, selection: Selection) -> List<Bool?> {
       }
     }
 
-    picks[@option_named(subject, name)] = true
+    picks[subject.option_named(@catalog.options, name)] = true
   }
 
   spec having = picks
@@ -538,7 +392,7 @@ fn Store.picks(self, subject: Reference, selection: Selection) -> List<Bool?> {
       }
     }
 
-    option = @option_named(subject, name)
+    option = subject.option_named(@catalog.options, name)
     if picks[option] == true { fail Refusal.picked_both_ways(name) }
     picks[option] = false
   }
@@ -548,21 +402,4 @@ fn Store.picks(self, subject: Reference, selection: Selection) -> List<Bool?> {
 
 spec fn Store.names_option(self, subject: Reference, names: [Text], option: Int) -> Bool {
   any name in names { subject.name_of(@catalog.options, option) == name }
-}
-
-fn Store.option_named(self, subject: Reference, name: Str) -> OptionId {
-  claim if is_numbered(@catalog.options) and subject.has_sound_names(@catalog.options) {
-    every option: Int {
-      (succeeds and result == option) == (subject.name_of(@catalog.options, option) == name)
-    }
-  }
-
-  for option, former in subject.former_names {
-    if former == name { return option }
-  }
-
-  option = @catalog.options.get(name) else fail Refusal.unknown_option(name)
-  if option >= subject.option_count { fail Refusal.later_option(name) }
-  if subject.former_names.get(option) is some(former) { fail Refusal.later_name(name, former) }
-  option
 }

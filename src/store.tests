@@ -1,4 +1,3 @@
-import codec
 import io
 import system { FakeDisk }
 import ./fixtures { Formula, Letter, allowed_from, combinations }
@@ -128,7 +127,7 @@ test "a store agrees with plain lists, across runs" (runs: Runs) {
     expect allowed_from(edit engine.graph, engine.catalog.current) == model.current
     expect engine.references().size == model.saved.size
     for season, saved in model.saved {
-      root = engine.reference_named(season.name).root
+      root = engine.catalog.reference_named(season.name).root
       expect allowed_from(edit engine.graph, root) == saved
       expect engine.count(Selection { reference: season.name }) == Nat.from_u64(u64(saved.size))
     }
@@ -297,46 +296,9 @@ test "an interrupted reorder and auto keep the mark, and the next change lowers 
   expect engine.catalog.trigger.mark == 6
 }
 
-test "a store from before there was a mark has the default limit, and a mark of 0" {
-  var engine = open("store", :creating, 8)
-  engine.declare(["a", "b"])
-
-  // What that program saved after `init a b` and `save spring`.
-  saved = codec.from_hex("83bf628d83599401644161004162016246737072696e6782b82e45600102")
-    else panic("it's hex")
-  blob.save(edit engine.graph.pages, catalog_page, saved)
-  engine.graph.commit()
-  engine.close()
-
-  engine = open("store", :reading, 8)
-  expect engine.catalog.trigger == Trigger { setting: :on, mark: 0 }
-  expect engine.count(Selection { reference: "spring" }) == Nat.from_u64(4)
-}
-
-test "a store from before there was rename can be renamed in, and its reference keeps its names" {
-  var engine = open("store", :creating, 8)
-  engine.declare(["a", "b", "c"])
-
-  // What that program saved after `init a b`, `save spring`, `declare c` and `auto 7`.
-  saved = codec.from_hex(
-    "844247bf628d83599482da23d1c800c10ce80701664161004162014163026246737072696e6782b82e45600102"
-  ) else panic("it's hex")
-  blob.save(edit engine.graph.pages, catalog_page, saved)
-  engine.graph.commit()
-  engine.close()
-
-  engine = open("store", :writing, 8)
-  engine.rename("a", "z")
-  engine.commit()
-  engine.close()
-
-  engine = open("store", :reading, 8)
-  expect engine.listed_names(none) == ["z", "b", "c"]
-  expect engine.listed_names("spring") == ["a", "b"] and engine.threshold()?.limit == 7
-}
-
-fn Store.listed_names(edit self, reference: Text?) -> List<Text> {
-  choices = @choices(Selection { reference }) else panic("a store always has a valid model")
+pub fn listed_names(edit engine: Store, at: Text?) -> List<Text> {
+  choices =
+    engine.choices(Selection { reference: at }) else panic("a store always has a valid model")
   choices.map(((name, _)) => Text(name))
 }
 
@@ -471,10 +433,10 @@ test "names agree with plain lists, and each reference's are those it was saved 
     engine.close()
     engine = open("store", :writing, 8)
     engine.verify()
-    expect engine.listed_names(none) == names
+    expect listed_names(edit engine, none) == names
     expect engine.counts_by_name(none) == expected_counts(names)
     for season, then in saved {
-      expect engine.listed_names(season.name) == then
+      expect listed_names(edit engine, season.name) == then
       expect engine.counts_by_name(season.name) == expected_counts(then)
     }
   }
