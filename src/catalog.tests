@@ -2,7 +2,8 @@
 import big { Nat }
 import codec
 import system { FakeDisk }
-import ./store { Selection, listed_names }
+import ./selection { Selection }
+import ./store { listed_names }
 
 with Fs, Disk, FileInfo, FileControl = FakeDisk.new()
 

@@ -13,8 +13,9 @@ import ./page_files { Access, OpenError, PageFiles }
 import ./pager { CachePages, Pager }
 import ./query { Choice }
 import ./refusal { Refusal }
+import ./selection { Selection }
 import ./sift
-import ./store { Selection, Store }
+import ./store { Store }
 import ./unique_table { UniqueTable }
 
 // The proofs follow every write of a node, and take nothing on trust but what these read back.

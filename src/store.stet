@@ -1,5 +1,5 @@
-// The engine: a diagram, the names of its options, and the roots that hold it. A change lasts only
-// once it's committed. After any failure, close the store, which discards the rest.
+// The engine's commands, which work on a diagram and its catalog together. A change lasts only once
+// it's committed. After any failure, close the store, which discards the rest.
 import big { Nat }
 import ./audit
 import ./auto { Setting, Threshold }
@@ -7,14 +7,15 @@ import ./catalog { Catalog, saved_shares }
 import ./diagram { Diagram }
 import ./logic
 import ./model { Combination, Meaning, share }
-import ./node { NodeId, OptionId }
+import ./node { NodeId }
 import ./page { Damaged }
 import ./page_files { Access }
 import ./pager { CachePages }
 import ./query { Choice }
-import ./reference { Reference, is_numbered }
+import ./reference { is_numbered }
 import ./refusal { Refusal }
 import ./rule
+import ./selection { Selection }
 import ./sift
 
 pub type Store { graph: Diagram, catalog: Catalog }
@@ -59,9 +60,6 @@ spec fn Store.keeps_references(self, was: Store) -> Bool {
     identical(@graph.model.meaning(saved.root), was.graph.model.meaning(saved.root))
   }
 }
-
-// Which models a query is about: those of a saved reference, or else of the current rules.
-pub data Selection { reference: Text? = none, having: List<Text> = [], lacking: List<Text> = [] }
 
 pub fn open(folder: Path, access: Access, cache: CachePages) -> Store {
   claim if succeeds and access is :creating {
@@ -274,20 +272,22 @@ fn Store.make_pass(edit self, commits: sift.Commits, on_swap: fn(sift.Swap)) -> 
 
 pub fn Store.count(edit self, selection: Selection) -> Nat {
   claim if succeeds and @graph.pages.reads_back and old @is_sound() {
-    if @subject_of(selection) returns subject and @picks(subject, selection) returns picks {
+    if selection.subject(@catalog) returns subject
+        and selection.picks(subject, @catalog.options) returns picks {
       result.value() == query.model_count(@graph.model.meaning(subject.root), picks, [])
     }
   }
 
-  subject = @subject_of(selection)
-  picks = @picks(subject, selection)
+  subject = selection.subject(@catalog)
+  picks = selection.picks(subject, @catalog.options)
   query.count(edit @graph, subject.root, picks)
 }
 
 // Returns each option's name and the choice that's left for it, or none if there's no valid model.
 pub fn Store.choices(edit self, selection: Selection) -> List<(Text, Choice)>? {
   claim if succeeds and @graph.pages.reads_back and old @is_sound() {
-    if @subject_of(selection) returns subject and @picks(subject, selection) returns picks {
+    if selection.subject(@catalog) returns subject
+        and selection.picks(subject, @catalog.options) returns picks {
       meaning = @graph.model.meaning(subject.root)
       (result is not none) == query.has_model(meaning, picks)
         and if result is some(listed) {
@@ -300,8 +300,8 @@ pub fn Store.choices(edit self, selection: Selection) -> List<(Text, Choice)>? {
     }
   }
 
-  subject = @subject_of(selection)
-  picks = @picks(subject, selection)
+  subject = selection.subject(@catalog)
+  picks = selection.picks(subject, @catalog.options)
   found = try query.choices(edit @graph, subject.root, picks)
   var named =
     @catalog.options.map((name, option) => (subject.name_for(option, name), found[option]))
@@ -318,88 +318,4 @@ pub fn Store.verify(edit self) {
 // Even a change that frees no nodes calls this, since an interrupted `reorder` may have.
 fn Store.lower_mark(edit self) {
   @catalog.trigger.mark = min(@catalog.trigger.mark, @node_count())
-}
-
-fn Store.subject_of(self, selection: Selection) -> Reference {
-  claim if succeeds {
-    if selection.reference is some(name) {
-      @catalog.references.get(name) == result
-    } else {
-      result.root == @catalog.current
-        and result.option_count == @catalog.options.size
-        and result.has_present_names()
-    }
-  }
-
-  if selection.reference is some(name) {
-    @catalog.reference_named(name)
-  } else {
-    @catalog.present()
-  }
-}
-
-fn Store.picks(self, subject: Reference, selection: Selection) -> List<Bool?> {
-  spec is_named = is_numbered(@catalog.options) and subject.has_sound_names(@catalog.options)
-  claim if succeeds {
-    result.size == max(subject.option_count, @catalog.options.size)
-  }
-
-  claim if succeeds and is_named {
-    every option, pick in result {
-      pick
-        == if @names_option(subject, selection.having, option) {
-          some(true)
-        } else if @names_option(subject, selection.lacking, option)
-            or option >= subject.option_count {
-              some(false)
-            } else {
-              none
-            }
-    }
-  }
-
-  var picks = List<Bool?>.filled(subject.option_count, none)
-
-  // Its nodes never ask about later options, so fixing those just keeps them out of the count.
-  picks.grow_to(@catalog.options.size, false)
-  spec blank = picks
-  for done, name in selection.having {
-    invariant if is_named {
-      every option, pick in picks {
-        pick
-          == if @names_option(subject, selection.having[..done], option) {
-            some(true)
-          } else {
-            blank[option]
-          }
-      }
-    }
-
-    picks[subject.option_named(@catalog.options, name)] = true
-  }
-
-  spec having = picks
-  for done, name in selection.lacking {
-    invariant if is_named {
-      every option, pick in picks {
-        pick
-          == if having[option] != true
-              and @names_option(subject, selection.lacking[..done], option) {
-                some(false)
-              } else {
-                having[option]
-              }
-      }
-    }
-
-    option = subject.option_named(@catalog.options, name)
-    if picks[option] == true { fail Refusal.picked_both_ways(name) }
-    picks[option] = false
-  }
-
-  picks
-}
-
-spec fn Store.names_option(self, subject: Reference, names: [Text], option: Int) -> Bool {
-  any name in names { subject.name_of(@catalog.options, option) == name }
 }
