@@ -36,6 +36,13 @@ pub type Store { graph: Diagram, catalog: Catalog }
     }
   }
   claim every method except [set_auto] { @catalog.trigger.setting == old @catalog.trigger.setting }
+  // Each change ends with `lower_mark`, and a new command won't be proved if it forgets. Those that
+  // are left out may make a pass, or else keep the mark.
+  claim every pub method except [add_rules, reorder, set_auto, commit, count, choices, verify] {
+    if succeeds {
+      @catalog.trigger.mark == min(old @catalog.trigger.mark, @node_count())
+    }
+  }
   // Nothing else changes what the current rules allow.
   claim every method except [add_rules, restore, verify] {
     if succeeds and @graph.pages.reads_back and old @is_sound() {
@@ -157,6 +164,13 @@ pub fn Store.add_rules(edit self, text: Str) -> List<(Int, Pass)> {
 
   claim if old @catalog.trigger.setting is :off { sift.run_pass never called }
 
+  // Each rule lowers the mark, as any other change does.
+  claim if succeeds {
+    every rule.parse_lines(_, _) returned rules {
+      rules.is_empty() or @catalog.trigger.mark <= @node_count()
+    }
+  }
+
   parsed = rule.parse_lines(text, @catalog.options)
   var passes = List<(Int, Pass)>()
   for done, (line, added) in parsed {
@@ -164,7 +178,7 @@ pub fn Store.add_rules(edit self, text: Str) -> List<(Int, Pass)> {
       @is_sound() and @keeps_references(old self) and @narrows(old @allowed(), parsed[..done])
     }
 
-    invariant done == 0 or @is_within_threshold()
+    invariant done == 0 or (@is_within_threshold() and @catalog.trigger.mark <= @node_count())
 
     root = logic.constrain(edit @graph, @catalog.current, added)
     if root == node.forbidden { fail Refusal.no_model_left(line) }
