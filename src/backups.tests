@@ -3,6 +3,7 @@ import clock { FakeRandom }
 import io
 import random { Rng }
 import system { FakeDisk }
+import ./faults { Remains, remains }
 import ./page { Damaged }
 import ./page_files
 import ./pager { Pager }
@@ -71,17 +72,15 @@ fn Origin.make_store(self) {
   }
 }
 
-data Files { pages: List<u8>, log: List<u8>? }
-
 // The store's files after each write that the runs make. Each is found by starting again.
-fn Origin.history(self) -> List<Files> {
-  var history = List<Files>(), is_complete = false
+fn Origin.history(self) -> List<Remains> {
+  var history = List<Remains>(), is_complete = false
   while not is_complete {
     with Fs, Disk, FileInfo, FileControl = FakeDisk.new(), Random = FakeRandom.new() {
       @make_store()
       Disk.power_loss_after = history.size
       is_complete = make_runs()
-      history.push(Files { pages: Fs.files["store/pages"], log: Fs.files.get("store/log") })
+      history.push(remains())
     }
   }
 
@@ -106,12 +105,12 @@ fn make_runs() -> Bool {
 // Reads files while time passes. `now` is a position in their history.
 data Copier { rng: Rng, now: Size = 0 }
 
-fn Copier.wait(edit self, history: [Files]) {
+fn Copier.wait(edit self, history: [Remains]) {
   @now += @rng.below(1 + @rng.below(history.size - @now))
 }
 
 // It reads half a page at a time, so it may tear one.
-fn Copier.read(edit self, history: [Files], file: fn(Files) -> List<u8>?) -> List<u8>? {
+fn Copier.read(edit self, history: [Remains], file: fn(Remains) -> List<u8>?) -> List<u8>? {
   var opened = try file(history[@now]), is_removed = false, copied = List<u8>()
   while copied.size < opened.size {
     copied.extend(opened[copied.size..].first_items(page.size / 2))
@@ -125,7 +124,7 @@ fn Copier.read(edit self, history: [Files], file: fn(Files) -> List<u8>?) -> Lis
   copied
 }
 
-fn Copier.save_copy(edit self, history: [Files]) {
+fn Copier.save_copy(edit self, history: [Remains]) {
   io.remove_tree("copy")
   io.make_folders("copy")
   @now = 0

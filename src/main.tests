@@ -4,6 +4,7 @@ import server/scenarios {
   write_file,
 }
 import sim
+import ./faults { Remains }
 import ./page
 
 const rules = """
@@ -336,9 +337,6 @@ test "a file whose lines end with CR alone isn't read as one comment" with scena
 }
 
 fn file_bytes(path: Str) -> List<u8> { read_file_bytes(path) else panic("the file was made") }
-
-// The files that a kill would leave in a store's folder.
-data Remains { pages: List<u8>, log: List<u8>? }
 
 // Runs a change on a copy of the store, and returns its files as of this file operation. They're
 // none if it makes fewer.

@@ -2,6 +2,7 @@ import file_details
 import system { FakeDisk }
 import tasks
 import unix
+import ./faults { count_changes }
 import ./pager { Pager }
 
 with Fs, Disk, FileInfo, FileControl = FakeDisk.new()
@@ -34,25 +35,26 @@ fn exposing_files() -> List<unix.Metadata> {
   })
 }
 
-const max_changes = 60
-
-test "at no point in a change or a recovery is a file written that's more open than the pages" {
-  (mode, group) = each((0o600, 0), (0o640, 0), (0o604, 0), (0o660, 7))
-  (was_killed, change) = (each(false, true), each(0..max_changes))
+fn make_store(was_killed: Bool, mode: Int, group: Int) {
   grow(:creating).close()
   if was_killed { _ = grow() }
   file_details.chown("store/pages", none, group)
   file_details.chmod("store/pages", mode)
+}
+
+test "at no point in a change or a recovery is a file written that's more open than the pages" {
+  (mode, group) = each((0o600, 0), (0o640, 0), (0o604, 0), (0o660, 7))
+  was_killed = each(false, true)
+  change_count = with Fs, Disk, FileInfo, FileControl = FakeDisk.new() {
+    make_store(was_killed, mode, group)
+    count_changes(() => grow().close())
+  }
 
   // A log from before the chmod may stay as it is, until it's replaced.
+  make_store(was_killed, mode, group)
   earlier = exposing_files().map(file => (file.inode, file.size))
-  changes_before = Fs.changes_tried
-  Disk.snapshot_at = change
+  Disk.snapshot_at = each(0..change_count)
   grow().close()
-  change_count = Fs.changes_tried - changes_before
-  expect change_count <= max_changes
-  if change >= change_count { return }
-
   with Fs, Disk, FileInfo, FileControl = Disk.at_snapshot() {
     expect exposing_files().all(file => earlier.has((file.inode, file.size)))
   }
@@ -168,7 +170,5 @@ test "a reader needs no permission to write" {
   _ = grow(:creating)
   for name in ["pages", "log"] { file_details.chmod("store/{name}", 0o400) }
   file_details.chmod("store", 0o500)
-  changes_before = Fs.changes_tried
-  _ = visit(:reading, 0s)
-  expect Fs.changes_tried == changes_before
+  expect count_changes(() => { _ = visit(:reading, 0s) }) == 0
 }

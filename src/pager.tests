@@ -1,5 +1,6 @@
 import system { FakeDisk }
 import tasks
+import ./faults { Fault, Remains, count_changes }
 import ./redo_log
 
 with Fs, Disk, FileInfo, FileControl = FakeDisk.new()
@@ -62,14 +63,25 @@ test "freed pages are used again, as zeros" {
   }
 }
 
-// Commits two more versions unless the disk fails, and returns the last that's known to be saved.
-fn advance(from: u8) -> u8 {
+// A plain run stops dead if the disk fails. One that's like a pass empties its log between commits,
+// and closes the store after any failure.
+type Manner = plain | like_a_pass
+
+// Commits the versions after one, which is 0 if there's no store yet, unless the disk fails.
+// Returns the last that's known to be saved.
+fn advance(from: u8, to: u8, manner: Manner = :plain) -> u8 {
   var saved = from
   {
-    var pager = open("store", :writing, 2)
-    for version in from + 1..=from + 2 {
-      pager.commit_version(version)
-      saved = version
+    var pager = open("store", if from == 0 { :creating } else { :writing }, 2)
+    for version in from + 1..=to {
+      {
+        pager.commit_version(version)
+        saved = version
+        if manner is :like_a_pass { pager.trim_log() }
+      } catch io.Error(_) {
+        if manner is :plain { return saved }
+        break
+      }
     }
 
     pager.close()
@@ -78,27 +90,28 @@ fn advance(from: u8) -> u8 {
   saved
 }
 
-const max_changes = 48
-
-test "the next two tests reach every write" {
-  create_version_1()
-  expect count_changes(() => { _ = advance(1) }) < max_changes
+// The number of changes to the disk that a run from version 1 to 3 makes.
+fn changes_to_advance(manner: Manner) -> Int {
+  with Fs, Disk, FileInfo, FileControl = FakeDisk.new() {
+    create_version_1()
+    count_changes(() => { _ = advance(1, 3, manner) })
+  }
 }
 
 test "a power cut at any write keeps whole commits, and all that were acknowledged" {
   create_version_1()
   Disk.garbles_torn_writes = true
   Disk.shows_freed_blocks = true
-  Disk.power_loss_after = each(0..max_changes)
-  saved = advance(1)
+  Fault.power_cut.schedule(each(0..=changes_to_advance(:plain)))
+  saved = advance(1, 3)
   Disk.restart(each(0..6))
   expect saved <= stored_version() <= saved + 1
 }
 
 test "what recovery finds after a failed write or sync survives a power cut" {
   create_version_1()
-  Fs.failing_changes = [each(0..max_changes)]
-  saved = advance(1)
+  Fault.failed_call.schedule(each(0..=changes_to_advance(:plain)))
+  saved = advance(1, 3)
   Fs.failing_changes = []
   open("store", :writing, 2).close()
   found = stored_version()
@@ -166,40 +179,19 @@ fn outgrow_the_cache() -> Pager {
 test "a commit survives a disk that begins to fail just as its log is removed" {
   create_version_1()
   var rehearsal = outgrow_the_cache()
-  changes_before = Fs.changes_tried
-  rehearsal.trim_log()
-  change_count = Fs.changes_tried - changes_before
+  change_count = count_changes(() => rehearsal.trim_log())
   rehearsal.close()
   io.remove_tree("store")
 
   // A checkpoint's last change syncs the folder. One more change works, and the next one fails.
   create_version_1()
   var pager = outgrow_the_cache()
-  Fs.failing_changes = [change_count - 1, 1]
+  Fault.failed_call.schedule(change_count - 1)
+  Fault.failed_call.schedule(1)
   expect pager.trim_log() fails io.Error { .. }
   pager.close() catch io.Error(_) {}
   expect stored_version() == 2
 }
-
-// Like `advance`, but as a pass does it: with a checkpoint partway, and closing after any failure.
-fn advance_and_trim(from: u8) -> u8 {
-  var saved = from
-  var pager = open("store", :writing, 2) catch io.Error(_) { return saved }
-  for version in from + 1..=from + 2 {
-    {
-      pager.commit_version(version)
-      saved = version
-      pager.trim_log()
-    } catch io.Error(_) {
-      break
-    }
-  }
-
-  pager.close() catch io.Error(_) {}
-  saved
-}
-
-type Fault = failed_call | power_cut
 
 // The second fault may meet the run as it cleans up, or the next run as it recovers.
 test "no disk error, and no fault that follows it, loses a commit" {
@@ -207,24 +199,16 @@ test "no disk error, and no fault that follows it, loses a commit" {
   second_fault = each(Fault.all)
   create_version_1()
   start = Fs.files["store/pages"]
-  changes_before = Fs.changes_tried
-  _ = advance_and_trim(1)
-  change_count = Fs.changes_tried - changes_before
+  change_count = changes_to_advance(:like_a_pass)
 
   Disk.garbles_torn_writes = true
   for first in 0..change_count {
     for gap in 0..change_count {
       io.remove("store/log")
       io.save("store/pages", start)
-      match second_fault {
-        :failed_call => Fs.failing_changes = [first, gap]
-        :power_cut => {
-          Fs.failing_changes = [first]
-          Disk.power_loss_after = first + 1 + gap
-        }
-      }
-
-      saved = advance_and_trim(1)
+      Fault.failed_call.schedule(first)
+      second_fault.schedule(gap)
+      saved = advance(1, 3, :like_a_pass)
       open("store", :writing, 2).close() catch io.Error(_) {}
       Fs.failing_changes = []
       Disk.restart(gap)
@@ -339,29 +323,9 @@ test "a run that waits for the lock opens the store that's there when its turn c
   expect page_count == 3
 }
 
-// Makes a store's next version, or its first, and returns the last that's known to be saved.
-fn save_next_version(from: u8) -> u8 {
-  var saved = from
-  {
-    var pager = open("store", if from == 0 { :creating } else { :writing }, 2)
-    pager.commit_version(from + 1)
-    saved = from + 1
-    pager.close()
-  } catch io.Error(_) {}
-
-  saved
-}
-
 // This is 0 if there's no store.
 fn copied_version() -> u8 {
   stored_version("copy") catch page_files.OpenError(_) { 0 }
-}
-
-// The store's files as they read now, which is how a kill would leave them.
-data Remains { pages: List<u8>, log: List<u8>? }
-
-fn remains() -> Remains {
-  Remains { pages: Fs.files.get("store/pages") else [], log: Fs.files.get("store/log") }
 }
 
 fn is_copy_refused() -> Bool {
@@ -386,27 +350,6 @@ fn Remains.try_without_log(self, saved: u8) {
   expect saved <= copied_version() <= saved + 1
 }
 
-// Runs some work with a fault after this many changes to the disk. Returns what that leaves, both
-// before and after any loss of power.
-fn Fault.strike(self, changes: Int, seed: Int, work: fn()) -> List<Remains> {
-  match self {
-    :failed_call => Fs.failing_changes = [changes]
-    :power_cut => Disk.power_loss_after = changes
-  }
-
-  work()
-  Fs.failing_changes = []
-  killed = remains()
-  if self is :power_cut { Disk.restart(seed) }
-  [killed, remains()]
-}
-
-fn count_changes(work: fn()) -> Int {
-  changes_before = Fs.changes_tried
-  work()
-  Fs.changes_tried - changes_before
-}
-
 fn start_from(version: u8) {
   io.remove_tree("store")
   if version == 1 { create_version_1() }
@@ -422,12 +365,12 @@ test "whatever stops a change, and then its recovery, pages with no log are whol
   Disk.garbles_torn_writes = true
   Disk.shows_freed_blocks = true
   start_from(from)
-  change_count = count_changes(() => { _ = save_next_version(from) })
+  change_count = count_changes(() => { _ = advance(from, from + 1) })
   for first in 0..change_count {
     for second in 0..change_count {
       start_from(from)
       var saved = from
-      var found = first_fault.strike(first, second, () => { saved = save_next_version(from) })
+      var found = first_fault.strike(first, second, () => { saved = advance(from, from + 1) })
       found += second_fault.strike(second, first, try_to_recover)
       found.dedup()
       for files in found { files.try_without_log(saved) }

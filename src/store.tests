@@ -1,5 +1,6 @@
 import io
 import system { FakeDisk }
+import ./faults { Fault, count_changes }
 import ./fixtures { Formula, Letter, allowed_from, combinations }
 
 with Fs, Disk, FileInfo, FileControl = FakeDisk.new()
@@ -134,8 +135,6 @@ test "a store agrees with plain lists, across runs" (runs: Runs) {
   }
 }
 
-type Fault = power_cut | failed_call
-
 // What a run of `reorder` reported, and the file whose failure ended it, if one did.
 data Progress { swaps: List<(Text, Text)> = [], failed_file: Text? = none }
 
@@ -176,20 +175,15 @@ test "a fault at any write of a pass, or of its checkpoints, loses no swap that 
   created.close()
 
   start = Fs.files["store/pages"]
-  changes_before = Fs.changes_tried
-  all_swaps = try_reorder(cache).swaps
-  change_count = Fs.changes_tried - changes_before
+  var all_swaps = List<(Text, Text)>()
+  change_count = count_changes(() => { all_swaps = try_reorder(cache).swaps })
 
   var interrupted_checkpoints = Set<Int>()
   Disk.garbles_torn_writes = true
   for change in 0..change_count {
     io.remove("store/log")
     io.save("store/pages", start)
-    match fault {
-      :power_cut => Disk.power_loss_after = change
-      :failed_call => Fs.failing_changes = [change]
-    }
-
+    fault.schedule(change)
     progress = try_reorder(cache)
     Disk.restart(change)
 
