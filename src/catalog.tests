@@ -3,16 +3,12 @@ import big { Nat }
 import codec
 import system { FakeDisk }
 import ./selection { Selection }
-import ./store { listed_names }
+import ./store { finish, listed_names, new_store }
 
 with Fs, Disk, FileInfo, FileControl = FakeDisk.new()
 
 fn make_store_with_catalog(options: [Text], hex: Str) {
-  var engine = store.open("store", :creating, 8)
-  engine.declare(options)
-  engine.commit()
-  engine.close()
-
+  finish(new_store(options))
   var pages = pager.open("store", :writing, 8)
   blob.save(edit pages, first_page, codec.from_hex(hex) else panic("it's hex"))
   pages.commit()
@@ -40,8 +36,7 @@ test "a store from before there was rename can be renamed in, and its reference 
 
   var engine = store.open("store", :writing, 8)
   engine.rename("a", "z")
-  engine.commit()
-  engine.close()
+  finish(engine)
 
   engine = store.open("store", :reading, 8)
   expect listed_names(edit engine, none) == ["z", "b", "c"]

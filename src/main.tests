@@ -25,6 +25,8 @@ fn refusal(message: Str) -> CommandResult {
   CommandResult { exit_code: 1, stderr: "models: {message}\n" }
 }
 
+fn file_bytes(path: Str) -> List<u8> { read_file_bytes(path) else panic("the file was made") }
+
 fn with_scooters(scene: fn()) {
   scenarios.run(main, autostart: false, files: [("rules", rules)], () => {
     _ = models("init small eu brakes large")
@@ -109,7 +111,7 @@ test "reorder shrinks the diagram, and reports each swap" with scenarios {
 
 test "a refused command says why, and changes nothing" with scenarios {
   with_scooters(() => {
-    before = read_file_bytes("s/pages")
+    before = file_bytes("s/pages")
     expect run_command("s init") == refusal("there's already a store in s")
     expect run_command("t count") == refusal("there's no store in t")
     expect run_command("s declare bell eu") == refusal("there's already an option named eu")
@@ -125,13 +127,13 @@ test "a refused command says why, and changes nothing" with scenarios {
     expect run_command("s --cache-pages 0 count").exit_code == 2
     expect run_command("s rule ''").exit_code == 2
     expect run_command("s load missing").exit_code == 3
-    expect read_file_bytes("s/pages") == before and read_file_bytes("s/log") is none
+    expect file_bytes("s/pages") == before and read_file_bytes("s/log") is none
   })
 }
 
 test "check finds damage to any page" (position: u16, is_cut: Bool) with scenarios {
   with_scooters(() => {
-    var pages = read_file_bytes("s/pages") else panic("the store was made")
+    var pages = file_bytes("s/pages")
     at = Int(position) % pages.size
     if is_cut { pages.truncate(max(at, 1)) } else { pages[at] ^= 1 }
     write_file("s/pages", pages)
@@ -220,7 +222,7 @@ const long_name: Text = "n".repeat(page.size)
 
 // The number of pages in the chain that begins at a page.
 fn chain_length(first: Int) -> Int {
-  pages = read_file_bytes("s/pages") else panic("the store was made")
+  pages = file_bytes("s/pages")
   var length = 0, number = first
   while number != 0 {
     length += 1
@@ -291,9 +293,9 @@ fn describe_store(folder: Str) -> List<CommandResult> {
 test "whenever the folder is replaced, a change is made to just the old store or the new"
     with scenarios {
   with_scooters(() => {
-    backup = read_file_bytes("s/pages") else panic("the store was made")
+    backup = file_bytes("s/pages")
     _ = models("rule 'eu or brakes'")
-    current = read_file_bytes("s/pages") else panic("the store was made")
+    current = file_bytes("s/pages")
 
     // What each store looks like before the change, and after it.
     change = "--cache-pages 2 rule small"
@@ -335,8 +337,6 @@ test "a file whose lines end with CR alone isn't read as one comment" with scena
     expect models("count") == "2\n"
   })
 }
-
-fn file_bytes(path: Str) -> List<u8> { read_file_bytes(path) else panic("the file was made") }
 
 // Runs a change on a copy of the store, and returns its files as of this file operation. They're
 // none if it makes fewer.

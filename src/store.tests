@@ -5,6 +5,25 @@ import ./fixtures { Formula, Letter, allowed_from, combinations }
 
 with Fs, Disk, FileInfo, FileControl = FakeDisk.new()
 
+pub const letters: List<Text> = Letter.all.map(letter => Text(letter.name))
+
+// Returns an open store with these options, which isn't committed yet.
+pub fn new_store(
+  options: [Text] = letters,
+  folder: Path = "store",
+  cache: CachePages = 8,
+) -> Store {
+  var engine = open(folder, :creating, cache)
+  engine.declare(options)
+  engine
+}
+
+// Ends a run as a command that succeeds does.
+pub fn finish(take engine: Store) {
+  engine.commit()
+  engine.close()
+}
+
 type Season = spring | fall
 
 // A diagram of six options can pass any of these.
@@ -108,12 +127,8 @@ fn run(action: Action, ending: Ending) {
 }
 
 test "a store agrees with plain lists, across runs" (runs: Runs) {
-  var model = Model {}, created = open("store", :creating, 8)
-  created.declare(Letter.all.map(letter => Text(letter.name)))
-  created.commit()
-  created.close()
-
-  var was: List<Letter> = Letter.all
+  finish(new_store())
+  var model = Model {}, was: List<Letter> = Letter.all
   for (action, ending) in runs {
     run(action, ending)
 
@@ -166,13 +181,11 @@ test "a fault at any write of a pass, or of its checkpoints, loses no swap that 
   set_time_limit(120s)
   (fault, cache) = (each(Fault.all), 12)
   names: List<Text> = ["a", "b", "c"]
-  var created = open("store", :creating, cache)
-  created.declare(names)
+  var created = new_store(names, cache: cache)
   _ = created.add_rules("a iff c")
   created.save("spring")
   _ = created.add_rules("b")
-  created.commit()
-  created.close()
+  finish(created)
 
   start = Fs.files["store/pages"]
   var all_swaps = List<(Text, Text)>()
@@ -207,11 +220,9 @@ test "a fault at any write of a pass, or of its checkpoints, loses no swap that 
 }
 
 test "a killed run's log isn't applied to a backup that was copied over its pages" {
-  var engine = open("store", :creating, 8)
-  engine.declare(["a", "b", "c"])
+  var engine = new_store(["a", "b", "c"])
   _ = engine.add_rules("a or b")
-  engine.commit()
-  engine.close()
+  finish(engine)
   backup = io.read("store/pages")
 
   run(:add_rule(:letter(:c)), :closed)
@@ -226,13 +237,10 @@ test "a killed run's log isn't applied to a backup that was copied over its page
 }
 
 test "a change stays with its own store when a backup takes the folder's place" {
-  var engine = open("store", :creating, 8)
-  engine.declare(["a", "b"])
-  engine.commit()
-  engine.close()
+  finish(new_store(["a", "b"]))
   backup = io.read("store/pages")
 
-  engine = open("store", :writing, 8)
+  var engine = open("store", :writing, 8)
   io.rename("store", "moved")
   io.make_folders("store")
   io.save("store/pages", backup)
@@ -249,8 +257,7 @@ test "a change stays with its own store when a backup takes the folder's place" 
 test "a list of options leaves each of them on sale, whether it's accepted or refused" (
   listed: List<Letter>,
 ) {
-  var engine = open("store", :creating, 8)
-  engine.declare(Letter.all.map(letter => Text(letter.name)))
+  var engine = new_store()
   items = listed.map(letter => letter.name).join(", ")
   _ = engine.add_rules("{each("one_of", "at_most_one")}({items})") catch _ {}
   choices = engine.choices(Selection {}) else panic("no rule may leave nothing to build")
@@ -258,18 +265,16 @@ test "a list of options leaves each of them on sale, whether it's accepted or re
 }
 
 test "listing an item twice never takes it off sale" (item: Formula) {
-  var engine = new_store("store", :on)
+  var engine = new_store()
   _ = engine.add_rules("at_most_one({item.text()}, not not ({item.text()}))") catch _ {}
   expect allowed_from(edit engine.graph, engine.catalog.current) == combinations
 }
 
 test "an interrupted reorder and auto keep the mark, and the next change lowers it" {
-  var engine = open("store", :creating, 8)
-  engine.declare(["a", "b", "c", "d"])
+  var engine = new_store(["a", "b", "c", "d"])
   _ = engine.add_rules("a iff c\nb iff d")
   engine.catalog.trigger.mark = 9
-  engine.commit()
-  engine.close()
+  finish(engine)
 
   // The first leaves 6 nodes, so the second starts below the mark.
   for _ in 0..2 {
@@ -296,13 +301,6 @@ pub fn listed_names(edit engine: Store, at: Text?) -> List<Text> {
   choices.map(((name, _)) => Text(name))
 }
 
-fn new_store(folder: Path, setting: Setting) -> Store {
-  var engine = open(folder, :creating, 8)
-  engine.declare(Letter.all.map(letter => Text(letter.name)))
-  engine.set_auto(setting)
-  engine
-}
-
 type Seeds = List<u16> where it.size <= 3
 
 test "a load makes just the passes that a maker who watched its size would ask for" (
@@ -310,7 +308,8 @@ test "a load makes just the passes that a maker who watched its size would ask f
   seeds: Seeds,
 ) {
   rules: List<Text> = ["a iff d", "b requires e"] + seeds.map(seed => Formula.listed(seed).text())
-  var by_hand = new_store("by_hand", :off), asked = List<(Int, Pass)>(), mark = 0
+  var by_hand = new_store(folder: "by_hand"), asked = List<(Int, Pass)>(), mark = 0
+  by_hand.set_auto(:off)
   for index, line in rules {
     expect by_hand.add_rules(line).is_empty()
     size = by_hand.node_count()
@@ -321,7 +320,8 @@ test "a load makes just the passes that a maker who watched its size would ask f
     }
   }
 
-  var loaded = new_store("loaded", :fixed(limit))
+  var loaded = new_store(folder: "loaded")
+  loaded.set_auto(:fixed(limit))
   expect loaded.add_rules(rules.join("\n")) == asked
   expect loaded.order() == by_hand.order() and loaded.catalog.trigger.mark == mark
   loaded.verify()
@@ -353,13 +353,11 @@ fn Store.take_step(edit self, step: UsageStep) {
 }
 
 test "the default limit goes by the options that order shows with a node" (steps: UsageSteps) {
-  var engine = open("store", :creating, 2000)
-  engine.declare(Letter.all.map(letter => Text(letter.name)))
+  var engine = new_store(cache: 2000)
   for index, step in [UsageStep.add_family, :add_family] + steps {
     engine.take_step(step) catch Refusal(_) {}
     if index % 3 == 2 {
-      engine.commit()
-      engine.close()
+      finish(engine)
       engine = open("store", :writing, 2000)
     }
 
@@ -399,8 +397,7 @@ test "names agree with plain lists, and each reference's are those it was saved 
   steps: NamingSteps,
 ) {
   var names: List<Text> = ["a", "b", "c"], saved = Map<Season, List<Text>>()
-  var engine = open("store", :creating, 8)
-  engine.declare(names)
+  var engine = new_store(names)
   _ = engine.add_rules("b requires a\nc requires b")
   for step in steps {
     match step {
@@ -423,8 +420,7 @@ test "names agree with plain lists, and each reference's are those it was saved 
       :reorder => _ = engine.reorder((_, _, _) => {})
     }
 
-    engine.commit()
-    engine.close()
+    finish(engine)
     engine = open("store", :writing, 8)
     engine.verify()
     expect listed_names(edit engine, none) == names
