@@ -5,9 +5,11 @@ import os
 import subprocess
 import time
 
+import program
+
 
 def start(*arguments):
-    return subprocess.Popen([os.environ["PROGRAM"], "store", *arguments], stdout=subprocess.PIPE, text=True)
+    return program.start("store", *arguments, stdout=subprocess.PIPE)
 
 
 def finish(process):

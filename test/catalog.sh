@@ -1,14 +1,7 @@
 #!/bin/sh
 # Loads a catalog whose options are declared in a bad order through the built program, $PROGRAM.
 set -eu
-examples=$(dirname "$0")/../examples
-
-expect() {
-  expected=$1
-  shift
-  actual=$("$PROGRAM" "$@")
-  [ "$actual" = "$expected" ] || { echo "$*: expected '$expected', but got '$actual'"; exit 1; }
-}
+. "$(dirname "$0")/program.sh"
 
 expect '' loaded init $(cat "$examples/catalog.options")
 expect 'line 32: 2,882 -> 389 nodes after 31,205 swaps

@@ -9,15 +9,15 @@ import shutil
 import signal
 import subprocess
 import time
+from functools import partial
+
+import program
 
 PAIRS = 13
 MAX_TRIES = 400
-COMMAND = [os.environ["PROGRAM"], "store", "--cache-pages", "256"]
+STORE = ["store", "--cache-pages", "256"]
+models = partial(program.models, *STORE)
 delays = random.Random(1)
-
-
-def models(*arguments):
-    return subprocess.run(COMMAND + list(arguments), check=True, stdout=subprocess.PIPE, text=True).stdout
 
 
 def answers():
@@ -42,7 +42,7 @@ def timed(*arguments):
 
 def kill(arguments, longest_delay):
     """Kills a command some time after its log appears, and returns whether that counts."""
-    with subprocess.Popen(COMMAND + arguments, stdout=subprocess.DEVNULL) as process:
+    with program.start(*STORE, *arguments, stdout=subprocess.DEVNULL) as process:
         while process.poll() is None and not os.path.exists("store/log"):
             time.sleep(0.0001)
         time.sleep(delays.uniform(0, longest_delay))

@@ -1,16 +1,8 @@
 #!/bin/sh
 # Runs the built program, $PROGRAM, on a diagram that's larger than its cache, and on a deep one.
 set -eu
-
-expect() {
-  pattern=$1
-  shift
-  actual=$("$PROGRAM" --cache-pages 2048 "$@")
-  case $actual in
-    $pattern) ;;
-    *) echo "$*: expected '$pattern', but got '$actual'"; exit 1 ;;
-  esac
-}
+. "$(dirname "$0")/program.sh"
+flags='--cache-pages 2048'
 
 # With all the a's asked first, n pairs take 3 * 2^n - 3 nodes. Side by side, they take 3 * n.
 expect '' wide init $(seq -f a%g 17) $(seq -f b%g 17)

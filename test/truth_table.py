@@ -4,9 +4,9 @@
 A table is an integer with a bit for each combination. Unlike those in the unit tests, these
 diagrams have levels that span several pages.
 """
-import os
 import random
-import subprocess
+
+from program import models
 
 OPTIONS = [f"o{i}" for i in range(20)]
 COMBINATIONS = 1 << len(OPTIONS)
@@ -18,10 +18,8 @@ HAVING = {
 rng = random.Random(1)
 
 
-def models(store, *arguments):
-    cache = rng.choice(["30", "100", "9999"])
-    command = [os.environ["PROGRAM"], store, "--cache-pages", cache, *arguments]
-    return subprocess.run(command, check=True, stdout=subprocess.PIPE, text=True).stdout
+def with_any_cache(store, *arguments):
+    return models(store, "--cache-pages", rng.choice(["30", "100", "9999"]), *arguments)
 
 
 def random_answers(count):
@@ -37,12 +35,12 @@ def add_random_rule(store):
     for option, answer in random_answers(4):
         table |= table_of(option, answer)
         terms.append(option if answer else f"not {option}")
-    models(store, "rule", " or ".join(terms))
+    with_any_cache(store, "rule", " or ".join(terms))
     return table
 
 
 def reorder(store):
-    *swaps, summary = models(store, "reorder", "--trace").replace(",", "").splitlines()
+    *swaps, summary = with_any_cache(store, "reorder", "--trace").replace(",", "").splitlines()
     before, _, after = summary.split()[:3]
     assert int(after) == min([int(before)] + [int(swap.split()[-2]) for swap in swaps])
 
@@ -57,26 +55,26 @@ def compare(store, reference, table):
     for option, answer in random_answers(rng.randrange(10)):
         table &= table_of(option, answer)
         selection += ["--with" if answer else "--without", option]
-    assert int(models(store, "count", *selection)) == bin(table).count("1")
+    assert int(with_any_cache(store, "count", *selection)) == bin(table).count("1")
     if table:
         expected = [f"{option} {choice(table, option)}" for option in OPTIONS]
-        assert models(store, "choices", *selection).splitlines() == expected
+        assert with_any_cache(store, "choices", *selection).splitlines() == expected
 
 
 for store, setting in zip("abcde", ["off", "off", "off", "on", "50"]):
-    models(store, "init", *OPTIONS)
-    models(store, "auto", setting)
+    with_any_cache(store, "init", *OPTIONS)
+    with_any_cache(store, "auto", setting)
     current, saved = EVERYTHING, {}
     for step in range(8):
         for _ in range(5):
             current &= add_random_rule(store)
-        models(store, "save", f"step{step}")
+        with_any_cache(store, "save", f"step{step}")
         saved[f"step{step}"] = current
         if step % 3 == 1:
             dropped = rng.choice(list(saved))
-            models(store, "drop", dropped)
+            with_any_cache(store, "drop", dropped)
             del saved[dropped]
             reorder(store)
-        models(store, "check")
+        with_any_cache(store, "check")
         for reference, table in saved.items():
             compare(store, reference, table)
