@@ -1,4 +1,5 @@
-// These tests run the real main on a simulated machine, with its store in the folder s.
+// These tests run the real main on a simulated machine, with its store in the folder s. They try
+// the everyday commands, and other subjects have files of their own, which share the helpers here.
 import server/scenarios {
   CommandResult, check_all_or_nothing, check_concurrent, power_loss, read_file_bytes, run_command,
   write_file,
@@ -14,25 +15,68 @@ const rules = """
   eu excludes large
   """
 
+pub fn with_machine(files: [(Str, [u8])] = [], scene: fn()) {
+  scenarios.run(main, autostart: false, files: files, scene)
+}
+
 // Runs a command that has to succeed, and returns what it printed.
-fn models(command: Str) -> Text {
+pub fn models(command: Str) -> Text {
   outcome = run_command("s {command}")
   expect (outcome.exit_code, outcome.stderr) == (0, "")
   outcome.stdout
 }
 
-fn refusal(message: Str) -> CommandResult {
+pub fn refusal(message: Str) -> CommandResult {
   CommandResult { exit_code: 1, stderr: "models: {message}\n" }
 }
 
-fn file_bytes(path: Str) -> List<u8> { read_file_bytes(path) else panic("the file was made") }
+pub fn file_bytes(path: Str) -> List<u8> { read_file_bytes(path) else panic("the file was made") }
 
-fn with_scooters(scene: fn()) {
-  scenarios.run(main, autostart: false, files: [("rules", rules)], () => {
+pub fn with_scooters(scene: fn()) {
+  with_machine(files: [("rules", rules)], () => {
     _ = models("init small eu brakes large")
     _ = models("load rules")
     scene()
   })
+}
+
+pub fn numbered(prefix: Str, count: Size) -> Text {
+  List.filled_by(count, i => "{prefix}{i}").join(" ")
+}
+
+// Between them, these show all of a store's state.
+pub const reads: List<Text> = [
+  "s check",
+  "s order",
+  "s references",
+  "s count",
+  "s count --at spring",
+  "s choices --at spring",
+  "s auto",
+]
+
+// The small caches make a transaction reach the log before it's committed.
+pub table Change | arguments: Str {
+  declare        | "s declare bell horn"
+  rename         | "s --cache-pages 1 rename small tiny"
+  rule           | "s --cache-pages 2 rule 'eu iff brakes' small"
+  save           | "s save summer"
+  restore        | "s restore spring"
+  drop           | "s drop spring"
+  swap           | "s --cache-pages 3 swap small"
+  auto           | "s auto 3"
+}
+
+pub fn with_saved_scooters(scene: fn()) {
+  with_scooters(() => {
+    _ = models("save spring")
+    _ = models("rule 'eu or brakes'")
+    scene()
+  })
+}
+
+pub fn describe_store(folder: Str) -> List<CommandResult> {
+  ["check", "order", "count"].map(command => run_command("{folder} {command}"))
 }
 
 test "rules narrow the count and the choices" with scenarios {
@@ -72,7 +116,7 @@ test "a reference keeps its answers through later rules and options" with scenar
 }
 
 test "a reference keeps its choices through a later rule and a pass" with scenarios {
-  scenarios.run(main, autostart: false, () => {
+  with_machine(() => {
     expect models("init motor seat battery bell") == ""
     spring = "# Spring\r\nmotor iff battery\r\n\r\nseat iff bell  # sold as a pack\r\n"
     expect run_command("s load -", input: spring) == CommandResult {}
@@ -98,7 +142,7 @@ test "a swap changes the order, and leaves references where they are" with scena
 }
 
 test "reorder shrinks the diagram, and reports each swap" with scenarios {
-  scenarios.run(main, autostart: false, () => {
+  with_machine(() => {
     _ = models("init a b c")
     _ = models("rule 'a iff c' b")
     printed = models("reorder --trace")
@@ -141,46 +185,13 @@ test "check finds damage to any page" (position: u16, is_cut: Bool) with scenari
   })
 }
 
-// Between them, these show all of a store's state.
-const reads: List<Text> = [
-  "s check",
-  "s order",
-  "s references",
-  "s count",
-  "s count --at spring",
-  "s choices --at spring",
-  "s auto",
-]
-
-// The small caches make a transaction reach the log before it's committed.
-table Change | arguments: Str {
-  declare    | "s declare bell horn"
-  rename     | "s --cache-pages 1 rename small tiny"
-  rule       | "s --cache-pages 2 rule 'eu iff brakes' small"
-  save       | "s save summer"
-  restore    | "s restore spring"
-  drop       | "s drop spring"
-  swap       | "s --cache-pages 3 swap small"
-  auto       | "s auto 3"
-}
-
-fn with_saved_scooters(scene: fn()) {
-  with_scooters(() => {
-    _ = models("save spring")
-    _ = models("rule 'eu or brakes'")
-    scene()
-  })
-}
-
 test "whatever fails, a change is made wholly or not at all" with scenarios {
   change = each(Change.all)
   with_saved_scooters(() => check_all_or_nothing(change.arguments, reads: reads))
 }
 
 test "whatever fails, a store is made wholly or not at all" with scenarios {
-  scenarios.run(main, autostart: false, () => check_all_or_nothing("s init a b", reads: [
-    "s order", "s check",
-  ]))
+  with_machine(() => check_all_or_nothing("s init a b", reads: ["s order", "s check"]))
 }
 
 test "two commands at once act as if one ran after the other" with scenarios {
@@ -211,10 +222,6 @@ test "whatever interrupts a pass, the store is sound and gives the same answers"
   })
 }
 
-fn numbered(prefix: Str, count: Size) -> Text {
-  List.filled_by(count, i => "{prefix}{i}").join(" ")
-}
-
 const wide_rules: Text = List.filled_by(8, i => "(a{i} iff b{i})").join(" and ")
 
 // A reference with this name takes a page of its own in the list of names.
@@ -235,7 +242,7 @@ fn chain_length(first: Int) -> Int {
 // In this store the names, the nodes and b0's hash table each take several pages. So do the levels,
 // if there are enough options that no rule mentions.
 fn with_wide_store(unused_options: Size, scene: fn()) {
-  scenarios.run(main, autostart: false, () => {
+  with_machine(() => {
     _ = models("init {numbered("a", 8)} {numbered("b", 8)} {numbered("x", unused_options)}")
     _ = models("save {long_name}")
     _ = models("rule '{wide_rules}'")
@@ -284,10 +291,6 @@ fn rename(from: Path, to: Path) {
   })
 
   expect outcome is :done
-}
-
-fn describe_store(folder: Str) -> List<CommandResult> {
-  ["check", "order", "count"].map(command => run_command("{folder} {command}"))
 }
 
 test "whenever the folder is replaced, a change is made to just the old store or the new"
@@ -415,7 +418,7 @@ const scooter_options: Str = embed "../examples/scooter.options"
 const scooter_rules: Str = embed "../examples/scooter.rules"
 
 test "a backup that's made during two changes gives no answer from a mixture" with scenarios {
-  scenarios.run(main, autostart: false, files: [("rules", scooter_rules)], () => {
+  with_machine(files: [("rules", scooter_rules)], () => {
     _ = models("init {scooter_options.replace("\n", " ")}")
     _ = models("load rules")
     before = file_bytes("s/pages")
@@ -437,7 +440,7 @@ test "a backup that's made during two changes gives no answer from a mixture" wi
 
 test "an option that's listed twice is refused, and stays on sale" with scenarios {
   colors = "seat requires red\n# paint\nat_most_one(blue, green, (blue))\n"
-  scenarios.run(main, autostart: false, files: [("colors.rules", colors)], () => {
+  with_machine(files: [("colors.rules", colors)], () => {
     expect models("init red blue green seat") == ""
     before = file_bytes("s/pages")
     expect run_command("s rule 'one_of(red, blue, green, red)'")
@@ -463,7 +466,7 @@ test "an option that's listed twice is refused, and stays on sale" with scenario
 }
 
 test "an option is listed twice behind any even number of nots" with scenarios {
-  scenarios.run(main, autostart: false, () => {
+  with_machine(() => {
     expect models("init motor seat battery bell") == ""
     expect run_command("s rule 'one_of(seat, not (not (not (not seat))))'")
       == refusal("line 1, column 14: seat is listed twice")
@@ -472,7 +475,7 @@ test "an option is listed twice behind any even number of nots" with scenarios {
 
 test "a longer item that's listed twice is refused, and stays on sale" with scenarios {
   paint = "not blue\nseat requires at_most_one(red or blue, not not (red  or  blue))\n"
-  scenarios.run(main, autostart: false, files: [("paint.rules", paint)], () => {
+  with_machine(files: [("paint.rules", paint)], () => {
     expect models("init red blue seat") == ""
     before = file_bytes("s/pages")
     expect run_command("s rule 'one_of(red and seat, blue, red and seat)'")
@@ -504,7 +507,7 @@ test "auto sets the limit, and the default follows the options in use" with scen
 }
 
 test "options that have no node don't raise the default limit" with scenarios {
-  scenarios.run(main, autostart: false, () => {
+  with_machine(() => {
     _ = models("init {numbered("o", 200)}")
     listed = numbered("o", 150).replace(" ", ", ")
     expect models("rule --trace 'one_of({listed})' 'o150 or not o150'") == ""
@@ -545,7 +548,7 @@ fn mark() -> Int {
 }
 
 test "a pass sets the mark even if auto is off, and only smaller diagrams move it" with scenarios {
-  scenarios.run(main, autostart: false, () => {
+  with_machine(() => {
     _ = models("init a b c d")
     _ = models("auto off")
     _ = models("save empty")
@@ -566,7 +569,7 @@ const pairs: List<Text> = ["a1 iff b1", "a2 iff b2", "a3 iff b3", "a4 iff b4"]
 const quoted_pairs: Text = "'{pairs.join("' '")}'"
 
 fn with_pairs(limit: Int, scene: fn()) {
-  scenarios.run(main, autostart: false, files: [("pairs", pairs.join("\n"))], () => {
+  with_machine(files: [("pairs", pairs.join("\n"))], () => {
     _ = models("init a1 a2 a3 a4 b1 b2 b3 b4")
     expect models("auto {limit}") == ""
     scene()
@@ -625,7 +628,7 @@ test "a trace counts blank lines and comments, as an error does" with scenarios 
 }
 
 test "whatever fails, rules and their passes are committed wholly or not at all" with scenarios {
-  scenarios.run(main, autostart: false, () => {
+  with_machine(() => {
     for command in ["init a b c", "save spring", "auto 1"] { _ = models(command) }
 
     // The pass changes the order and the mark, and another rule follows it.
@@ -642,7 +645,7 @@ test "rules that start passes take turns with other commands" with scenarios {
 }
 
 test "a renamed option keeps its rules, and its old name is free" with scenarios {
-  scenarios.run(main, autostart: false, () => {
+  with_machine(() => {
     expect models("init battery_small battery_large motor_250w motor_750w") == ""
     given = [
       "one_of(battery_small, battery_large)",

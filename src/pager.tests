@@ -2,37 +2,12 @@ import system { FakeDisk }
 import tasks
 import ./faults { Fault, Remains, count_changes }
 import ./redo_log
+import ./versions {
+  Manner, advance, commit_version, create_version_1, is_filled, outgrow_the_cache,
+  pages_after_commit, stored_version, try_to_recover,
+}
 
 with Fs, Disk, FileInfo, FileControl = FakeDisk.new()
-
-// Commits a version of a store: each has two more pages than the last, all filled with its number.
-fn Pager.commit_version(edit self, version: u8) {
-  for _ in 0..2 { _ = @allocate() }
-  for number in 1..@page_count() { @change(number).fill(version) }
-  @commit()
-}
-
-fn Pager.is_filled(edit self, number: page.Number, byte: u8) -> Bool {
-  @view(number, bytes => bytes[..page.payload_size] == List.filled(page.payload_size, byte))
-}
-
-// Reads the store, and expects it to be all of one version.
-fn stored_version(folder: Path = "store") -> u8 {
-  var pager = open(folder, :reading, 2)
-  version = u8(pager.page_count() / 2)
-  for number in 1..pager.page_count() {
-    is_current = pager.is_filled(number, version)
-    expect is_current
-  }
-
-  version
-}
-
-fn create_version_1() {
-  var pager = open("store", :creating, 2)
-  pager.commit_version(1)
-  pager.close()
-}
 
 test "a store exists once its first commit is made" {
   expect open("store", :reading, 1) fails page_files.OpenError.no_store
@@ -47,7 +22,7 @@ test "changes that overflow the cache are read back, and are lost unless they're
   create_version_1()
   var pager = open("store", :writing, 1)
   for number in [u32(1), 2] { pager.change(number).fill(9) }
-  for number in [u32(1), 2] { expect pager.is_filled(number, 9) }
+  for number in [u32(1), 2] { expect is_filled(edit pager, number, 9) }
   pager.close()
   expect stored_version() == 1
 }
@@ -59,35 +34,8 @@ test "freed pages are used again, as zeros" {
   pager.free(2)
   for expected in [u32(2), 1, 3] {
     expect pager.allocate() == expected
-    expect pager.is_filled(expected, 0)
+    expect is_filled(edit pager, expected, 0)
   }
-}
-
-// A plain run stops dead if the disk fails. One that's like a pass empties its log between commits,
-// and closes the store after any failure.
-type Manner = plain | like_a_pass
-
-// Commits the versions after one, which is 0 if there's no store yet, unless the disk fails.
-// Returns the last that's known to be saved.
-fn advance(from: u8, to: u8, manner: Manner = :plain) -> u8 {
-  var saved = from
-  {
-    var pager = open("store", if from == 0 { :creating } else { :writing }, 2)
-    for version in from + 1..=to {
-      {
-        pager.commit_version(version)
-        saved = version
-        if manner is :like_a_pass { pager.trim_log() }
-      } catch io.Error(_) {
-        if manner is :plain { return saved }
-        break
-      }
-    }
-
-    pager.close()
-  } catch io.Error(_) {}
-
-  saved
 }
 
 // The number of changes to the disk that a run from version 1 to 3 makes.
@@ -165,15 +113,8 @@ test "a page reads back as it was last written, and is never handed out twice" (
       }
     }
 
-    for number, byte in filled { expect pager.is_filled(number, byte) }
+    for number, byte in filled { expect is_filled(edit pager, number, byte) }
   }
-}
-
-// Goes as far as the checkpoint that a pass makes between two swaps.
-fn outgrow_the_cache() -> Pager {
-  var pager = open("store", :writing, 2)
-  pager.commit_version(2)
-  pager
 }
 
 test "a commit survives a disk that begins to fail just as its log is removed" {
@@ -225,13 +166,6 @@ fn recovered_pages(pages: [u8], log: [u8]) -> List<u8> {
   io.read("store/pages")
 }
 
-fn pages_after_commit(version: u8) -> List<u8> {
-  var pager = open("store", :writing, 2)
-  pager.commit_version(version)
-  pager.close()
-  io.read("store/pages")
-}
-
 // These pages as a checkpoint of this log leaves them, before it has copied any.
 fn with_placeholder(pages: [u8], log: [u8]) -> List<u8> {
   io.save("log", log)
@@ -251,7 +185,7 @@ test "a log is used just with pages that it starts from or leads through, wherev
   // The log leads from version 2 to version 4. These are its sizes at each of them.
   var pager = open("store", :writing, 2), log_sizes: List<Int> = [page.size]
   for version in [u8(3), 4] {
-    pager.commit_version(version)
+    commit_version(edit pager, version)
     log_sizes.push(io.read("store/log").size)
   }
 
@@ -353,10 +287,6 @@ fn Remains.try_without_log(self, saved: u8) {
 fn start_from(version: u8) {
   io.remove_tree("store")
   if version == 1 { create_version_1() }
-}
-
-fn try_to_recover() {
-  open("store", :writing, 2).close() catch _ {}
 }
 
 test "whatever stops a change, and then its recovery, pages with no log are whole or refused" {

@@ -24,7 +24,17 @@ pub fn finish(take engine: Store) {
   engine.close()
 }
 
-type Season = spring | fall
+pub fn allowed_now(edit engine: Store) -> List<Int> {
+  allowed_from(edit engine.graph, engine.catalog.current)
+}
+
+pub fn listed_names(edit engine: Store, at: Text?) -> List<Text> {
+  choices =
+    engine.choices(Selection { reference: at }) else panic("a store always has a valid model")
+  choices.map(((name, _)) => Text(name))
+}
+
+pub type Season = spring | fall
 
 // A diagram of six options can pass any of these.
 type SmallLimit = Int where 1 <= it <= 24
@@ -140,7 +150,7 @@ test "a store agrees with plain lists, across runs" (runs: Runs) {
 
     expect engine.node_count() == model.size(order) and engine.catalog.trigger.mark == model.mark
     expect engine.threshold()?.limit == model.limit
-    expect allowed_from(edit engine.graph, engine.catalog.current) == model.current
+    expect allowed_now(edit engine) == model.current
     expect engine.references().size == model.saved.size
     for season, saved in model.saved {
       root = engine.catalog.reference_named(season.name).root
@@ -210,7 +220,7 @@ test "a fault at any write of a pass, or of its checkpoints, loses no swap that 
     expect [reported, reported + 1].any(
       made => order == order_after(names, all_swaps.first_items(made))
     )
-    expect allowed_from(edit engine.graph, engine.catalog.current) == combinations.filter(
+    expect allowed_now(edit engine) == combinations.filter(
       each => Formula.both(:iff(:letter(:a), :letter(:c)), :letter(:b)).allows(each)
     )
     expect engine.count(Selection { reference: "spring" }) == Nat.from_u64(4)
@@ -267,7 +277,7 @@ test "a list of options leaves each of them on sale, whether it's accepted or re
 test "listing an item twice never takes it off sale" (item: Formula) {
   var engine = new_store()
   _ = engine.add_rules("at_most_one({item.text()}, not not ({item.text()}))") catch _ {}
-  expect allowed_from(edit engine.graph, engine.catalog.current) == combinations
+  expect allowed_now(edit engine) == combinations
 }
 
 test "an interrupted reorder and auto keep the mark, and the next change lowers it" {
@@ -293,12 +303,6 @@ test "an interrupted reorder and auto keep the mark, and the next change lowers 
   }
 
   expect engine.catalog.trigger.mark == 6
-}
-
-pub fn listed_names(edit engine: Store, at: Text?) -> List<Text> {
-  choices =
-    engine.choices(Selection { reference: at }) else panic("a store always has a valid model")
-  choices.map(((name, _)) => Text(name))
 }
 
 type Seeds = List<u16> where it.size <= 3
