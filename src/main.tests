@@ -194,19 +194,6 @@ test "whatever fails, a store is made wholly or not at all" with scenarios {
   with_machine(() => check_all_or_nothing("s init a b", reads: ["s order", "s check"]))
 }
 
-test "two commands at once act as if one ran after the other" with scenarios {
-  (first, second) = each(
-    (Change.swap.arguments, Change.rule.arguments),
-    (Change.drop.arguments, "s check"),
-    ("s --cache-pages 1 count", "s reorder"),
-    ("t init a", "t init a b"),
-    (Change.rename.arguments, "s rename large tiny"),
-    (Change.rename.arguments, "s declare tiny"),
-    (Change.rename.arguments, Change.rule.arguments),
-  )
-  with_saved_scooters(() => check_concurrent(first, second, reads: reads + ["t count"]))
-}
-
 test "whatever interrupts a pass, the store is sound and gives the same answers" with scenarios {
   with_saved_scooters(() => {
     questions = ["count", "choices --with large", "count --at spring", "references"]
@@ -568,7 +555,7 @@ test "a pass sets the mark even if auto is off, and only smaller diagrams move i
 const pairs: List<Text> = ["a1 iff b1", "a2 iff b2", "a3 iff b3", "a4 iff b4"]
 const quoted_pairs: Text = "'{pairs.join("' '")}'"
 
-fn with_pairs(limit: Int, scene: fn()) {
+pub fn with_pairs(limit: Int, scene: fn()) {
   with_machine(files: [("pairs", pairs.join("\n"))], () => {
     _ = models("init a1 a2 a3 a4 b1 b2 b3 b4")
     expect models("auto {limit}") == ""
@@ -637,11 +624,6 @@ test "whatever fails, rules and their passes are committed wholly or not at all"
     expect run_command("sample {change} --trace").stdout == "line 2: 5 -> 4 nodes after 13 swaps\n"
     check_all_or_nothing("s {change}", reads: reads)
   })
-}
-
-test "rules that start passes take turns with other commands" with scenarios {
-  second = each("s auto off", "s auto", "s order", "s rule --trace 'a1 iff b4'")
-  with_pairs(8, () => check_concurrent("s load --trace pairs", second, reads: reads))
 }
 
 test "a renamed option keeps its rules, and its old name is free" with scenarios {

@@ -227,36 +227,6 @@ test "a log is used just with pages that it starts from or leads through, wherev
   }
 }
 
-test "a run that waits for the lock opens the store that's there when its turn comes" {
-  create_version_1()
-  io.make_folders("new")
-  io.copy_file("store/pages", "new/pages")
-  _ = pages_after_commit(2)
-
-  is_whole_folder = each(true, false)
-  holder = io.open("store/pages")
-  holder.lock(shared: true)
-  (page_count, _) = tasks.all(
-    () => {
-      var pager = open("store", :writing, 2)
-      pager.page_count()
-    },
-    () => {
-      _ = tasks.sleep(1s)
-      if is_whole_folder {
-        io.remove_tree("store")
-        io.rename("new", "store")
-      } else {
-        io.rename("new/pages", "store/pages")
-      }
-
-      holder.unlock()
-    },
-  )
-
-  expect page_count == 3
-}
-
 // This is 0 if there's no store.
 fn copied_version() -> u8 {
   stored_version("copy") catch page_files.OpenError(_) { 0 }
