@@ -1,6 +1,5 @@
 import file_details
 import system { FakeDisk }
-import tasks
 import unix
 import ./faults { count_changes }
 import ./pager { Pager }

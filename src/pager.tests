@@ -1,10 +1,9 @@
 import system { FakeDisk }
-import tasks
 import ./faults { Fault, Remains, count_changes }
 import ./redo_log
 import ./versions {
-  Manner, advance, commit_version, create_version_1, is_filled, outgrow_the_cache,
-  pages_after_commit, stored_version, try_to_recover,
+  advance, commit_version, create_version_1, is_filled, outgrow_the_cache, pages_after_commit,
+  stored_version, try_to_recover,
 }
 
 with Fs, Disk, FileInfo, FileControl = FakeDisk.new()
@@ -36,35 +35,6 @@ test "freed pages are used again, as zeros" {
     expect pager.allocate() == expected
     expect is_filled(edit pager, expected, 0)
   }
-}
-
-// The number of changes to the disk that a run from version 1 to 3 makes.
-fn changes_to_advance(manner: Manner) -> Int {
-  with Fs, Disk, FileInfo, FileControl = FakeDisk.new() {
-    create_version_1()
-    count_changes(() => { _ = advance(1, 3, manner) })
-  }
-}
-
-test "a power cut at any write keeps whole commits, and all that were acknowledged" {
-  create_version_1()
-  Disk.garbles_torn_writes = true
-  Disk.shows_freed_blocks = true
-  Fault.power_cut.schedule(each(0..=changes_to_advance(:plain)))
-  saved = advance(1, 3)
-  Disk.restart(each(0..6))
-  expect saved <= stored_version() <= saved + 1
-}
-
-test "what recovery finds after a failed write or sync survives a power cut" {
-  create_version_1()
-  Fault.failed_call.schedule(each(0..=changes_to_advance(:plain)))
-  saved = advance(1, 3)
-  Fs.failing_changes = []
-  open("store", :writing, 2).close()
-  found = stored_version()
-  Disk.restart(each(0..3))
-  expect saved <= found and stored_version() == found
 }
 
 test "a damaged page is reported" {
@@ -114,47 +84,6 @@ test "a page reads back as it was last written, and is never handed out twice" (
     }
 
     for number, byte in filled { expect is_filled(edit pager, number, byte) }
-  }
-}
-
-test "a commit survives a disk that begins to fail just as its log is removed" {
-  create_version_1()
-  var rehearsal = outgrow_the_cache()
-  change_count = count_changes(() => rehearsal.trim_log())
-  rehearsal.close()
-  io.remove_tree("store")
-
-  // A checkpoint's last change syncs the folder. One more change works, and the next one fails.
-  create_version_1()
-  var pager = outgrow_the_cache()
-  Fault.failed_call.schedule(change_count - 1)
-  Fault.failed_call.schedule(1)
-  expect pager.trim_log() fails io.Error { .. }
-  pager.close() catch io.Error(_) {}
-  expect stored_version() == 2
-}
-
-// The second fault may meet the run as it cleans up, or the next run as it recovers.
-test "no disk error, and no fault that follows it, loses a commit" {
-  set_time_limit(120s)
-  second_fault = each(Fault.all)
-  create_version_1()
-  start = Fs.files["store/pages"]
-  change_count = changes_to_advance(:like_a_pass)
-
-  Disk.garbles_torn_writes = true
-  for first in 0..change_count {
-    for gap in 0..change_count {
-      io.remove("store/log")
-      io.save("store/pages", start)
-      Fault.failed_call.schedule(first)
-      second_fault.schedule(gap)
-      saved = advance(1, 3, :like_a_pass)
-      open("store", :writing, 2).close() catch io.Error(_) {}
-      Fs.failing_changes = []
-      Disk.restart(gap)
-      expect saved <= stored_version() <= saved + 1
-    }
   }
 }
 

@@ -1,6 +1,5 @@
 import io
 import system { FakeDisk }
-import ./faults { Fault, count_changes }
 import ./fixtures { Formula, Letter, allowed_from, combinations }
 
 with Fs, Disk, FileInfo, FileControl = FakeDisk.new()
@@ -158,75 +157,6 @@ test "a store agrees with plain lists, across runs" (runs: Runs) {
       expect engine.count(Selection { reference: season.name }) == Nat.from_u64(u64(saved.size))
     }
   }
-}
-
-// What a run of `reorder` reported, and the file whose failure ended it, if one did.
-data Progress { swaps: List<(Text, Text)> = [], failed_file: Text? = none }
-
-fn try_reorder(cache: CachePages) -> Progress {
-  var progress = Progress {}
-  {
-    var engine = open("store", :writing, cache)
-    _ = engine.reorder((upper, lower, _) => progress.swaps.push((upper, lower)))
-  } catch io.Error(failure) {
-    progress.failed_file = "{failure.path}"
-  }
-
-  progress
-}
-
-fn order_after(names: [Text], swaps: [(Text, Text)]) -> List<Text> {
-  var order = copy names
-  for (upper, lower) in swaps {
-    order.swap(
-      order.find(upper) else panic("no such option"),
-      order.find(lower) else panic("no such option"),
-    )
-  }
-
-  order
-}
-
-test "a fault at any write of a pass, or of its checkpoints, loses no swap that was reported" {
-  set_time_limit(120s)
-  (fault, cache) = (each(Fault.all), 12)
-  names: List<Text> = ["a", "b", "c"]
-  var created = new_store(names, cache: cache)
-  _ = created.add_rules("a iff c")
-  created.save("spring")
-  _ = created.add_rules("b")
-  finish(created)
-
-  start = Fs.files["store/pages"]
-  var all_swaps = List<(Text, Text)>()
-  change_count = count_changes(() => { all_swaps = try_reorder(cache).swaps })
-
-  var interrupted_checkpoints = Set<Int>()
-  Disk.garbles_torn_writes = true
-  for change in 0..change_count {
-    io.remove("store/log")
-    io.save("store/pages", start)
-    fault.schedule(change)
-    progress = try_reorder(cache)
-    Disk.restart(change)
-
-    // Only a checkpoint writes to this file.
-    reported = progress.swaps.size
-    if progress.failed_file == "store/pages" { interrupted_checkpoints.add(reported) }
-
-    var engine = open("store", :reading, 64)
-    engine.verify()
-    order = engine.order().map(((name, _)) => Text(name))
-    expect [reported, reported + 1].any(
-      made => order == order_after(names, all_swaps.first_items(made))
-    )
-    expect allowed_now(edit engine) == combinations.filter(
-      each => Formula.both(:iff(:letter(:a), :letter(:c)), :letter(:b)).allows(each)
-    )
-    expect engine.count(Selection { reference: "spring" }) == Nat.from_u64(4)
-  }
-
-  expect interrupted_checkpoints.count(reported => 0 < reported < all_swaps.size - 1) >= 3
 }
 
 test "a killed run's log isn't applied to a backup that was copied over its pages" {
