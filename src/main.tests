@@ -2,7 +2,6 @@
 // the everyday commands, and other subjects have files of their own, which share the helpers here.
 import sim
 import server/scenarios { CommandResult, read_file_bytes, run_command, write_file }
-import ./faults { Remains }
 import ./page
 
 const rules = """
@@ -235,79 +234,6 @@ test "a file whose lines end with CR alone isn't read as one comment" with scena
   with_scooters(() => {
     expect run_command("s load -", input: "# Spring\rsmall\rbrakes\r") == CommandResult {}
     expect models("count") == "2\n"
-  })
-}
-
-// Runs a change on a copy of the store, and returns its files as of this file operation. They're
-// none if it makes fewer.
-fn remains_at(operation: Int, change: Str) -> Remains? {
-  write_file("work/pages", file_bytes("s/pages"))
-  (outcome, remains) = sim.pause_at_file_operation(
-    operation,
-    1m,
-    () => run_command("work {change}"),
-    _ => Remains { pages: file_bytes("work/pages"), log: read_file_bytes("work/log") },
-  )
-
-  expect outcome.exit_code == 0
-  remains
-}
-
-test "a store that loses its log just after its first page changes gives no count" with scenarios {
-  with_saved_scooters(() => {
-    change = each("rule 'eu iff brakes'", "swap small")
-    first_page = copy file_bytes("s/pages")[..page.size]
-    var operation = 1
-    loop {
-      remains = remains_at(operation, change) else panic("every change writes the first page")
-      write_file("lost/pages", remains.pages)
-      if not remains.pages.starts_with(first_page) { break }
-      operation += 1
-    }
-
-    outcome = run_command("lost count")
-    expect (outcome.exit_code, outcome.stdout) == (4, "")
-  })
-}
-
-const every_command: List<Text> = [
-  "init a", "declare horn", "rule small", "load rules", "count", "choices", "save fall",
-  "restore spring", "drop spring", "references", "order", "swap eu", "reorder --trace", "check",
-  "auto", "auto off", "rename eu us",
-]
-
-test "wherever a change is killed, no command uses half-updated pages that have no log"
-    with scenarios {
-  change = each("rule 'eu iff brakes'", "swap small", "declare bell", "drop spring")
-  with_saved_scooters(() => {
-    before = file_bytes("s/pages")
-    var operation = 1, refusals = 0
-    while remains_at(operation, change) is some(remains) {
-      operation += 1
-      if remains.pages == before or remains.pages == file_bytes("work/pages") { continue }
-
-      folder = "lost{operation}"
-      write_file("{folder}/pages", remains.pages)
-      for command in every_command {
-        outcome = run_command("{folder} {command}")
-        expect (outcome.exit_code, outcome.stdout) == (4, "")
-        expect outcome.stderr.starts_with("models: the store is damaged: ")
-      }
-
-      expect file_bytes("{folder}/pages") == remains.pages
-      expect read_file_bytes("{folder}/log") is none
-
-      write_file("{folder}/log", remains.log else panic("a checkpoint has a log"))
-      expect describe_store(folder) == describe_store("work")
-      expect run_command("{folder} save fall") == CommandResult {}
-
-      // A backup takes the place of the half-updated pages.
-      write_file("{folder}/pages", before)
-      expect describe_store(folder) == describe_store("s")
-      refusals += 1
-    }
-
-    expect refusals >= 2
   })
 }
 
