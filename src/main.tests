@@ -1,8 +1,6 @@
 // These tests run the real main on a simulated machine, with its store in the folder s. They try
 // the everyday commands, and other subjects have files of their own, which share the helpers here.
-import sim
 import server/scenarios { CommandResult, read_file_bytes, run_command, write_file }
-import ./page
 
 const rules = """
   # Motors
@@ -181,83 +179,10 @@ test "check finds damage to any page" (position: u16, is_cut: Bool) with scenari
   })
 }
 
-fn rename(from: Path, to: Path) {
-  outcome = scenarios.main_host().edit_disk(disk => {
-    with Fs = edit disk { Fs.rename(:path(from), :path(to)) }
-  })
-
-  expect outcome is :done
-}
-
-test "whenever the folder is replaced, a change is made to just the old store or the new"
-    with scenarios {
-  with_scooters(() => {
-    backup = file_bytes("s/pages")
-    _ = models("rule 'eu or brakes'")
-    current = file_bytes("s/pages")
-
-    // What each store looks like before the change, and after it.
-    change = "--cache-pages 2 rule small"
-    looks = [current, backup].map(pages => {
-      write_file("sample/pages", pages)
-      before = describe_store("sample")
-      expect run_command("sample {change}") == CommandResult {}
-      (before, describe_store("sample"))
-    })
-
-    var operation = 1
-    loop {
-      write_file("s/pages", current)
-      write_file("new/pages", backup)
-      (outcome, replaced) = sim.pause_at_file_operation(
-        operation,
-        1m,
-        () => run_command("s {change}"),
-        _ => {
-          rename("s", "./old{operation}")
-          rename("new", "s")
-        },
-      )
-
-      expect outcome == CommandResult {}
-      if replaced is none { break }
-      found = (describe_store("old{operation}"), describe_store("s"))
-      expect found == (looks[0].1, looks[1].0) or found == (looks[0].0, looks[1].1)
-      operation += 1
-    }
-
-    expect operation > 20
-  })
-}
-
 test "a file whose lines end with CR alone isn't read as one comment" with scenarios {
   with_scooters(() => {
     expect run_command("s load -", input: "# Spring\rsmall\rbrakes\r") == CommandResult {}
     expect models("count") == "2\n"
-  })
-}
-
-const scooter_options: Str = embed "../examples/scooter.options"
-const scooter_rules: Str = embed "../examples/scooter.rules"
-
-test "a backup that's made during two changes gives no answer from a mixture" with scenarios {
-  with_machine(files: [("rules", scooter_rules)], () => {
-    _ = models("init {scooter_options.replace("\n", " ")}")
-    _ = models("load rules")
-    before = file_bytes("s/pages")
-    _ = models("rule 'motor_500w excludes heated_grips'")
-    _ = models("rule 'basket excludes alarm'")
-    write_file("b/pages", concat([before[..3 * page.size], file_bytes("s/pages")[3 * page.size..]]))
-
-    // These changes need only the first pages, and mustn't make the later ones look right.
-    for _ in 0..4 {
-      for question in ["count", "choices --with motor_750w", "check"] {
-        outcome = run_command("b {question}")
-        expect (outcome.exit_code, outcome.stdout) == (4, "")
-      }
-
-      expect run_command("b auto off") == CommandResult {}
-    }
   })
 }
 

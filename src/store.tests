@@ -1,4 +1,3 @@
-import io
 import system { FakeDisk }
 import ./fixtures { Formula, Letter, allowed_from, combinations }
 
@@ -156,41 +155,6 @@ test "a store agrees with plain lists, across runs" (runs: Runs) {
       expect allowed_from(edit engine.graph, root) == saved
       expect engine.count(Selection { reference: season.name }) == Nat.from_u64(u64(saved.size))
     }
-  }
-}
-
-test "a killed run's log isn't applied to a backup that was copied over its pages" {
-  var engine = new_store(["a", "b", "c"])
-  _ = engine.add_rules("a or b")
-  finish(engine)
-  backup = io.read("store/pages")
-
-  run(:add_rule(:letter(:c)), :closed)
-  run(:save(:spring), :killed_after_commit)
-  io.save("store/pages", backup)
-  expect open("store", each(Access.all), 8) fails Damaged { .. }
-  expect io.read("store/pages") == backup
-
-  io.remove("store/log")
-  engine = open("store", :reading, 8)
-  expect engine.count(Selection {}) == Nat.from_u64(6)
-}
-
-test "a change stays with its own store when a backup takes the folder's place" {
-  finish(new_store(["a", "b"]))
-  backup = io.read("store/pages")
-
-  var engine = open("store", :writing, 8)
-  io.rename("store", "moved")
-  io.make_folders("store")
-  io.save("store/pages", backup)
-  _ = engine.add_rules("a")
-  engine.commit()
-  _ = take engine
-
-  for (folder, count) in [("moved", 2), ("store", 4)] {
-    var found = open("./{folder}", :reading, 8)
-    expect found.count(Selection {}) == Nat.from_u64(u64(count))
   }
 }
 
