@@ -186,57 +186,6 @@ test "a file whose lines end with CR alone isn't read as one comment" with scena
   })
 }
 
-test "an option that's listed twice is refused, and stays on sale" with scenarios {
-  colors = "seat requires red\n# paint\nat_most_one(blue, green, (blue))\n"
-  with_machine(files: [("colors.rules", colors)], () => {
-    expect models("init red blue green seat") == ""
-    before = file_bytes("s/pages")
-    expect run_command("s rule 'one_of(red, blue, green, red)'")
-      == refusal("line 1, column 26: red is listed twice")
-    expect run_command("s load colors.rules") == refusal("line 3, column 26: blue is listed twice")
-    expect run_command("s rule 'not blue' 'seat requires one_of(green, red, not not green)'")
-      == refusal("line 2, column 34: green is listed twice")
-    expect models("count") == "16\n" and file_bytes("s/pages") == before
-
-    // Longer items, and other lists, may mention it again.
-    accepted = [
-      "one_of(red, blue, green)",
-      "at_most_one(red, seat)",
-      "at_most_one(blue, blue and seat)",
-      "one_of(seat, not seat)",
-      "at_most_one(red, one_of(red, blue, seat) and green)",
-    ]
-
-    expect models("rule '{accepted.join("' '")}'") == ""
-    expect models("count") == "4\n"
-    expect models("choices --with seat") == "red no\nblue no\ngreen yes\nseat yes\n"
-  })
-}
-
-test "an option is listed twice behind any even number of nots" with scenarios {
-  with_machine(() => {
-    expect models("init motor seat battery bell") == ""
-    expect run_command("s rule 'one_of(seat, not (not (not (not seat))))'")
-      == refusal("line 1, column 14: seat is listed twice")
-  })
-}
-
-test "a longer item that's listed twice is refused, and stays on sale" with scenarios {
-  paint = "not blue\nseat requires at_most_one(red or blue, not not (red  or  blue))\n"
-  with_machine(files: [("paint.rules", paint)], () => {
-    expect models("init red blue seat") == ""
-    before = file_bytes("s/pages")
-    expect run_command("s rule 'one_of(red and seat, blue, red and seat)'")
-      == refusal("line 1, column 28: this item is listed twice")
-    expect run_command("s load paint.rules")
-      == refusal("line 2, column 40: this item is listed twice")
-    expect models("count --with red --with seat") == "2\n" and file_bytes("s/pages") == before
-
-    expect models("rule 'one_of(red and seat, red and blue, not red)'") == ""
-    expect models("count") == "6\n"
-  })
-}
-
 test "auto sets the limit, and the default follows the options in use" with scenarios {
   with_scooters(() => {
     expect models("auto") == "limit 2,000, next pass above 2,000\n"

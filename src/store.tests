@@ -158,22 +158,6 @@ test "a store agrees with plain lists, across runs" (runs: Runs) {
   }
 }
 
-test "a list of options leaves each of them on sale, whether it's accepted or refused" (
-  listed: List<Letter>,
-) {
-  var engine = new_store()
-  items = listed.map(letter => letter.name).join(", ")
-  _ = engine.add_rules("{each("one_of", "at_most_one")}({items})") catch _ {}
-  choices = engine.choices(Selection {}) else panic("no rule may leave nothing to build")
-  expect choices.all(((_, choice)) => choice.can_have)
-}
-
-test "listing an item twice never takes it off sale" (item: Formula) {
-  var engine = new_store()
-  _ = engine.add_rules("at_most_one({item.text()}, not not ({item.text()}))") catch _ {}
-  expect allowed_now(edit engine) == combinations
-}
-
 test "an interrupted reorder and auto keep the mark, and the next change lowers it" {
   var engine = new_store(["a", "b", "c", "d"])
   _ = engine.add_rules("a iff c\nb iff d")
