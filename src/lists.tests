@@ -2,7 +2,7 @@
 import system { FakeDisk }
 import server/scenarios { run_command }
 import ./fixtures { Formula, Letter, combinations }
-import ./main { file_bytes, models, refusal, with_machine }
+import ./main { file_bytes, models, refused_with, with_machine }
 import ./rule { options, problem }
 import ./selection { Selection }
 import ./store { allowed_now, new_store }
@@ -13,10 +13,11 @@ test "an option that's listed twice is refused, and stays on sale" with scenario
     expect models("init red blue green seat") == ""
     before = file_bytes("s/pages")
     expect run_command("s rule 'one_of(red, blue, green, red)'")
-      == refusal("line 1, column 26: red is listed twice")
-    expect run_command("s load colors.rules") == refusal("line 3, column 26: blue is listed twice")
+      == refused_with("line 1, column 26: red is listed twice")
+    expect run_command("s load colors.rules")
+      == refused_with("line 3, column 26: blue is listed twice")
     expect run_command("s rule 'not blue' 'seat requires one_of(green, red, not not green)'")
-      == refusal("line 2, column 34: green is listed twice")
+      == refused_with("line 2, column 34: green is listed twice")
     expect models("count") == "16\n" and file_bytes("s/pages") == before
 
     // Longer items, and other lists, may mention it again.
@@ -38,7 +39,7 @@ test "an option is listed twice behind any even number of nots" with scenarios {
   with_machine(() => {
     expect models("init motor seat battery bell") == ""
     expect run_command("s rule 'one_of(seat, not (not (not (not seat))))'")
-      == refusal("line 1, column 14: seat is listed twice")
+      == refused_with("line 1, column 14: seat is listed twice")
   })
 }
 
@@ -48,9 +49,9 @@ test "a longer item that's listed twice is refused, and stays on sale" with scen
     expect models("init red blue seat") == ""
     before = file_bytes("s/pages")
     expect run_command("s rule 'one_of(red and seat, blue, red and seat)'")
-      == refusal("line 1, column 28: this item is listed twice")
+      == refused_with("line 1, column 28: this item is listed twice")
     expect run_command("s load paint.rules")
-      == refusal("line 2, column 40: this item is listed twice")
+      == refused_with("line 2, column 40: this item is listed twice")
     expect models("count --with red --with seat") == "2\n" and file_bytes("s/pages") == before
 
     expect models("rule 'one_of(red and seat, red and blue, not red)'") == ""

@@ -20,7 +20,7 @@ pub fn models(command: Str) -> Text {
   outcome.stdout
 }
 
-pub fn refusal(message: Str) -> CommandResult {
+pub fn refused_with(message: Str) -> CommandResult {
   CommandResult { exit_code: 1, stderr: "models: {message}\n" }
 }
 
@@ -95,16 +95,16 @@ test "a reference keeps its answers through later rules and options" with scenar
     _ = models("rule 'eu and bell'")
     expect models("count") == "2\n"
     expect models("count --at spring") == "5\n" and models("choices --at spring") == choices
-    expect run_command("s save spring") == refusal("there's already a reference named spring")
+    expect run_command("s save spring") == refused_with("there's already a reference named spring")
     expect run_command("s count --at spring --with bell")
-      == refusal("bell was declared after that reference was saved")
+      == refused_with("bell was declared after that reference was saved")
 
     _ = models("restore spring")
     expect models("references").starts_with("spring ")
     _ = models("drop spring")
     expect models("count") == "10\n" and models("references") == ""
     expect run_command("s {each("drop", "restore", "count --at")} spring")
-      == refusal("no reference is named spring")
+      == refused_with("no reference is named spring")
     expect models("check").starts_with("ok: 5 nodes in ")
   })
 }
@@ -131,7 +131,7 @@ test "a swap changes the order, and leaves references where they are" with scena
     expect models("order") == "eu 1\nsmall 2\nbrakes 1\nlarge 2\n"
     expect models("references") == references and models("count --at spring") == "5\n"
     expect run_command("s swap large")
-      == refusal("large is asked last, so there's nothing to swap it with")
+      == refused_with("large is asked last, so there's nothing to swap it with")
   })
 }
 
@@ -150,18 +150,19 @@ test "reorder shrinks the diagram, and reports each swap" with scenarios {
 test "a refused command says why, and changes nothing" with scenarios {
   with_scooters(() => {
     before = file_bytes("s/pages")
-    expect run_command("s init") == refusal("there's already a store in s")
-    expect run_command("t count") == refusal("there's no store in t")
-    expect run_command("s declare bell eu") == refusal("there's already an option named eu")
+    expect run_command("s init") == refused_with("there's already a store in s")
+    expect run_command("t count") == refused_with("there's no store in t")
+    expect run_command("s declare bell eu") == refused_with("there's already an option named eu")
     expect run_command("s declare not").exit_code == 1
-    expect run_command("s rule eu 'us or eu'") == refusal("line 2, column 1: no option is named us")
+    expect run_command("s rule eu 'us or eu'")
+      == refused_with("line 2, column 1: no option is named us")
     expect run_command("s --cache-pages 1 rule eu large")
-      == refusal("line 2: this rule would leave no valid model")
-    expect run_command("s count --with us") == refusal("no option is named us")
+      == refused_with("line 2: this rule would leave no valid model")
+    expect run_command("s count --with us") == refused_with("no option is named us")
     expect run_command("s count --with eu --without eu")
-      == refusal("a model can't be both with and without eu")
+      == refused_with("a model can't be both with and without eu")
     expect run_command("s choices --with eu --with large")
-      == refusal("no valid model has those choices")
+      == refused_with("no valid model has those choices")
     expect run_command("s --cache-pages 0 count").exit_code == 2
     expect run_command("s rule ''").exit_code == 2
     expect run_command("s load missing").exit_code == 3
@@ -186,144 +187,6 @@ test "a file whose lines end with CR alone isn't read as one comment" with scena
   })
 }
 
-test "auto sets the limit, and the default follows the options in use" with scenarios {
-  with_scooters(() => {
-    expect models("auto") == "limit 2,000, next pass above 2,000\n"
-    expect models("auto 1000000000") == ""
-    _ = models("declare {numbered("x", 139)}")
-    expect models("auto") == "limit 1,000,000,000, next pass above 1,000,000,000\n"
-    _ = models("save spring")
-    expect models("auto off") == ""
-    _ = models("restore spring")
-    expect models("auto") == "off\n"
-    expect models("auto on") == ""
-    expect models("auto") == "limit 2,000, next pass above 2,000\n"
-    _ = models("rule '{numbered("x", 139).replace(" ", " or ")}'")
-    expect models("auto") == "limit 2,044, next pass above 2,044\n"
-  })
-}
-
-test "options that have no node don't raise the default limit" with scenarios {
-  with_machine(() => {
-    _ = models("init {numbered("o", 200)}")
-    listed = numbered("o", 150).replace(" ", ", ")
-    expect models("rule --trace 'one_of({listed})' 'o150 or not o150'") == ""
-    expect models("auto") == "limit 2,250, next pass above 2,250\n"
-  })
-}
-
-test "auto takes no other argument, and changes nothing if it has none" with scenarios {
-  with_scooters(() => {
-    before = file_bytes("s/pages")
-    for wrong in [
-      "0",
-      "1000000001",
-      "9".repeat(30),
-      "-1",
-      "+1",
-      "1.5",
-      "1,000",
-      "''",
-      "ON",
-      "on 5",
-    ] {
-      outcome = run_command("s auto {wrong}")
-      expect (outcome.exit_code, outcome.stdout) == (2, "")
-    }
-
-    _ = models("auto")
-    expect file_bytes("s/pages") == before
-    expect run_command("t auto {each("", "on")}") == refusal("there's no store in t")
-  })
-}
-
-// The mark shows only in what `auto` prints, and only if it's above half the limit.
-fn mark() -> Int {
-  _ = models("auto 1")
-  above = models("auto").trim().trim_prefix("limit 1, next pass above ")
-  (above.to_int() else panic("it's a small number")) / 2
-}
-
-test "a pass sets the mark even if auto is off, and only smaller diagrams move it" with scenarios {
-  with_machine(() => {
-    _ = models("init a b c d")
-    _ = models("auto off")
-    _ = models("save empty")
-    _ = models("rule 'a iff c' 'b iff d'")
-    _ = models("save pairs")
-    expect models("reorder").starts_with("9 -> 6 nodes") and mark() == 6
-    _ = models("swap c")
-    expect models("check").starts_with("ok: 9 nodes") and mark() == 6
-    _ = models("restore empty")
-    expect mark() == 6
-    _ = models("drop pairs")
-    expect mark() == 0
-  })
-}
-
-// In the order that they're declared, these take 3, 9, 21 and 45 nodes.
-const pairs: List<Text> = ["a1 iff b1", "a2 iff b2", "a3 iff b3", "a4 iff b4"]
-const quoted_pairs: Text = "'{pairs.join("' '")}'"
-
-pub fn with_pairs(limit: Int, scene: fn()) {
-  with_machine(files: [("pairs", pairs.join("\n"))], () => {
-    _ = models("init a1 a2 a3 a4 b1 b2 b3 b4")
-    expect models("auto {limit}") == ""
-    scene()
-  })
-}
-
-test "rules end in the same order, whether they're loaded or given one at a time" with scenarios {
-  with_pairs(8, () => {
-    for command in each(["load pairs"], pairs.map(line => "rule '{line}'")) {
-      expect models(command) == ""
-    }
-
-    expect models("order") == "a1 1\nb1 2\na2 1\nb2 2\na3 1\nb3 2\na4 1\nb4 2\n"
-    expect models("auto") == "limit 8, next pass above 24\n" and models("count") == "16\n"
-  })
-}
-
-test "only a rule starts a pass, and the nodes of references count" with scenarios {
-  with_pairs(45, () => {
-    _ = models("save empty")
-    _ = models("load pairs")
-    _ = models("save pairs")
-    for command in [
-      "auto 8", "restore empty", "declare bell", "save again", "drop again", "rename a1 c1",
-    ] {
-      _ = models(command)
-      expect models("check").starts_with("ok: 45 nodes")
-    }
-
-    references = models("references")
-    _ = models("rule bell")
-    expect models("check").starts_with("ok: 13 nodes") and models("references") == references
-    expect models("count --at pairs") == "16\n" and models("count") == "256\n"
-  })
-}
-
-test "a refused rule undoes the passes before it, and none is printed" with scenarios {
-  with_pairs(8, () => {
-    before = file_bytes("s/pages")
-    cache = each(2, 16384)
-    expect run_command("s --cache-pages {cache} rule --trace {quoted_pairs} 'a1 and not b1'")
-      == refusal("line 5: this rule would leave no valid model")
-    expect file_bytes("s/pages") == before and read_file_bytes("s/log") is none
-
-    expect models("--cache-pages {cache} rule --trace {quoted_pairs}")
-      == "line 2: 9 -> 6 nodes after 53 swaps\nline 4: 24 -> 12 nodes after 111 swaps\n"
-    expect models("auto") == "limit 8, next pass above 24\n"
-  })
-}
-
-test "a trace counts blank lines and comments, as an error does" with scenarios {
-  with_pairs(8, () => {
-    expect run_command("s load --trace -", input: "# Pairs\r\na1 iff b1\r\ra2 iff b2\n")
-      == CommandResult { stdout: "line 4: 9 -> 6 nodes after 53 swaps\n" }
-  })
-}
-
 test "a renamed option keeps its rules, and its old name is free" with scenarios {
   with_machine(() => {
     expect models("init battery_small battery_large motor_250w motor_750w") == ""
@@ -338,9 +201,9 @@ test "a renamed option keeps its rules, and its old name is free" with scenarios
     expect models("choices --with motor_750w")
       == "battery_small no\nbattery_medium yes\nmotor_250w no\nmotor_750w yes\n"
     expect run_command("s rule 'not battery_large'")
-      == refusal("line 1, column 5: no option is named battery_large")
+      == refused_with("line 1, column 5: no option is named battery_large")
     expect run_command("s rename battery_medium battery_small")
-      == refusal("there's already an option named battery_small")
+      == refused_with("there's already an option named battery_small")
     expect models("declare battery_large") == ""
     expect models("order")
       == "battery_small 1\nbattery_medium 2\nmotor_250w 2\nmotor_750w 2\nbattery_large 0\n"
@@ -356,7 +219,7 @@ test "every command knows a renamed option by just its new name" with scenarios 
     expect models("choices --with eu") == "tiny yes\neu yes\nbrakes open\nlarge no\n"
     expect models("count --with tiny") == "4\n" and models("count --without tiny") == "1\n"
     for command in ["count --with small", "choices --without small", "swap small"] {
-      expect run_command("s {command}") == refusal("no option is named small")
+      expect run_command("s {command}") == refused_with("no option is named small")
     }
 
     _ = models("swap tiny")
@@ -378,12 +241,12 @@ test "a refused rename gives the name at fault, and changes nothing" with scenar
   with_scooters(() => {
     before = file_bytes("s/pages")
     for new_name in ["us", "eu", "uk", "not"] {
-      expect run_command("s rename us {new_name}") == refusal("no option is named us")
+      expect run_command("s rename us {new_name}") == refused_with("no option is named us")
     }
 
     for taken in ["small", "eu"] {
       expect run_command("s rename eu {taken}")
-        == refusal("there's already an option named {taken}")
+        == refused_with("there's already an option named {taken}")
     }
 
     for bad in ["not", "one_of", "", "a b", "a,b", "é", "-x"] {
@@ -397,7 +260,7 @@ test "a refused rename gives the name at fault, and changes nothing" with scenar
       expect (outcome.exit_code, outcome.stdout) == (2, "")
     }
 
-    expect run_command("t rename eu us") == refusal("there's no store in t")
+    expect run_command("t rename eu us") == refused_with("there's no store in t")
     expect file_bytes("s/pages") == before and read_file_bytes("s/log") is none
     expect run_command("--help").stdout.contains("\n  rename OLD NEW ")
   })
@@ -434,12 +297,13 @@ test "each reference has just the names that it was saved with" with scenarios {
     expect models("choices --at fall --with medium --without large")
       == "small no\neu no\nbrakes yes\nmedium yes\nlarge no\n"
     expect run_command("s count --at spring --with big")
-      == refusal("big was named large when that reference was saved")
+      == refused_with("big was named large when that reference was saved")
     expect run_command("s choices --at fall --without big")
-      == refusal("big was named medium when that reference was saved")
-    expect run_command("s count --at spring --with medium") == refusal("no option is named medium")
+      == refused_with("big was named medium when that reference was saved")
+    expect run_command("s count --at spring --with medium")
+      == refused_with("no option is named medium")
     expect run_command("s count --at spring --with huge")
-      == refusal("huge was declared after that reference was saved")
+      == refused_with("huge was declared after that reference was saved")
 
     _ = models("restore spring")
     expect models("choices --with big") == "small no\neu no\nbrakes yes\nbig yes\nhuge open\n"

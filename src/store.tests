@@ -32,10 +32,14 @@ pub fn listed_names(edit engine: Store, at: Text?) -> List<Text> {
   choices.map(((name, _)) => Text(name))
 }
 
+pub fn mark_of(engine: Store) -> Size { engine.catalog.trigger.mark }
+
+pub fn set_mark(edit engine: Store, mark: Size) { engine.catalog.trigger.mark = mark }
+
 pub type Season = spring | fall
 
 // A diagram of six options can pass any of these.
-type SmallLimit = Int where 1 <= it <= 24
+pub type SmallLimit = Int where 1 <= it <= 24
 
 type Action =
   | add_rule(Formula)
@@ -155,96 +159,6 @@ test "a store agrees with plain lists, across runs" (runs: Runs) {
       expect allowed_from(edit engine.graph, root) == saved
       expect engine.count(Selection { reference: season.name }) == Nat.from_u64(u64(saved.size))
     }
-  }
-}
-
-test "an interrupted reorder and auto keep the mark, and the next change lowers it" {
-  var engine = new_store(["a", "b", "c", "d"])
-  _ = engine.add_rules("a iff c\nb iff d")
-  engine.catalog.trigger.mark = 9
-  finish(engine)
-
-  // The first leaves 6 nodes, so the second starts below the mark.
-  for _ in 0..2 {
-    engine = open("store", :writing, 8)
-    _ = engine.reorder((_, _, _) => {})
-    engine.close()
-  }
-
-  engine = open("store", :writing, 8)
-  engine.set_auto(:fixed(1))
-  expect engine.node_count() == 6 and engine.catalog.trigger.mark == 9
-  match each("declare", "save", "rename") {
-    "declare" => engine.declare(["e"])
-    "save" => engine.save("spring")
-    else => engine.rename("a", "e")
-  }
-
-  expect engine.catalog.trigger.mark == 6
-}
-
-type Seeds = List<u16> where it.size <= 3
-
-test "a load makes just the passes that a maker who watched its size would ask for" (
-  limit: SmallLimit,
-  seeds: Seeds,
-) {
-  rules: List<Text> = ["a iff d", "b requires e"] + seeds.map(seed => Formula.listed(seed).text())
-  var by_hand = new_store(folder: "by_hand"), asked = List<(Int, Pass)>(), mark = 0
-  by_hand.set_auto(:off)
-  for index, line in rules {
-    expect by_hand.add_rules(line).is_empty()
-    size = by_hand.node_count()
-    mark = min(mark, size)
-    if size > limit and size > 2 * mark {
-      asked.push((index + 1, by_hand.reorder((_, _, _) => {})))
-      mark = by_hand.node_count()
-    }
-  }
-
-  var loaded = new_store(folder: "loaded")
-  loaded.set_auto(:fixed(limit))
-  expect loaded.add_rules(rules.join("\n")) == asked
-  expect loaded.order() == by_hand.order() and loaded.catalog.trigger.mark == mark
-  loaded.verify()
-}
-
-// Each `add_family` puts 90 more options in use, so that two lift the limit above 2,000.
-type UsageStep = declare | add_family | tie(Letter, Letter) | swap(Letter) | save | restore | drop
-type UsageSteps = List<UsageStep> where it.size <= 10
-
-fn Store.declare_family(edit self) -> List<Text> {
-  names = List.filled_by(90, index => "o{@catalog.options.size + index}")
-  @declare(names)
-  names
-}
-
-fn Store.take_step(edit self, step: UsageStep) {
-  match step {
-    :declare => _ = @declare_family()
-    :add_family => {
-      names = @declare_family()
-      _ = @add_rules(names.join(" or "))
-    }
-    :tie(one, other) => _ = @add_rules("{one.name} iff {other.name}")
-    :swap(letter) => @swap(letter.name)
-    :save => @save("spring")
-    :restore => @restore("spring")
-    :drop => @drop("spring")
-  }
-}
-
-test "the default limit goes by the options that order shows with a node" (steps: UsageSteps) {
-  var engine = new_store(cache: 2000)
-  for index, step in [UsageStep.add_family, :add_family] + steps {
-    engine.take_step(step) catch Refusal(_) {}
-    if index % 3 == 2 {
-      finish(engine)
-      engine = open("store", :writing, 2000)
-    }
-
-    used = engine.order().count(((_, nodes)) => nodes > 0)
-    expect engine.threshold()?.limit == max(used * used / 10, 2000)
   }
 }
 

@@ -4,8 +4,9 @@ import io
 import system { FakeDisk }
 import tasks
 import server/scenarios { check_concurrent }
+import ./auto { with_pairs }
 import ./faults { count_changes }
-import ./main { Change, reads, with_pairs, with_saved_scooters }
+import ./main { Change, reads, with_saved_scooters }
 import ./page_files { Access, grow }
 import ./pager
 import ./versions { create_version_1, pages_after_commit }
