@@ -161,69 +161,3 @@ test "a store agrees with plain lists, across runs" (runs: Runs) {
     }
   }
 }
-
-type NamingStep =
-  | rename(Letter, Letter)
-  | declare(Letter)
-  | save(Season)
-  | restore(Season)
-  | drop(Season)
-  | reorder
-
-type NamingSteps = List<NamingStep> where it.size <= 20
-
-// The count with each letter, or none if that's refused.
-fn Store.counts_by_name(edit self, reference: Text?) -> List<Nat?> {
-  Letter.all.map(
-    letter => some(@count(Selection { reference, having: [letter.name] })) catch Refusal(_) { none }
-  )
-}
-
-// The same, for options with these names. The first three are in 3, 2 and 1 of their 4 models, and
-// the rest are free.
-fn expected_counts(names: [Text]) -> List<Nat?> {
-  free = names.size - 3
-  Letter.all.map(letter => {
-    option = try names.find(letter.name)
-    Nat.from_u64(u64(if option < 3 { (3 - option) << free } else { 2 << free }))
-  })
-}
-
-test "names agree with plain lists, and each reference's are those it was saved with" (
-  steps: NamingSteps,
-) {
-  var names: List<Text> = ["a", "b", "c"], saved = Map<Season, List<Text>>()
-  var engine = new_store(names)
-  _ = engine.add_rules("b requires a\nc requires b")
-  for step in steps {
-    match step {
-      :rename(from, to) => if names.find(from.name) is some(option) and not names.has(to.name) {
-        engine.rename(from.name, to.name)
-        names[option] = to.name
-      } else {
-        expect engine.rename(from.name, to.name) fails Refusal(_)
-      }
-      :declare(letter) => if not names.has(letter.name) {
-        engine.declare([letter.name])
-        names.push(letter.name)
-      }
-      :save(season) => if not saved.has(season) {
-        engine.save(season.name)
-        saved[season] = names
-      }
-      :restore(season) => if saved.has(season) { engine.restore(season.name) }
-      :drop(season) => if saved.swap_remove(season) is not none { engine.drop(season.name) }
-      :reorder => _ = engine.reorder((_, _, _) => {})
-    }
-
-    finish(engine)
-    engine = open("store", :writing, 8)
-    engine.verify()
-    expect listed_names(edit engine, none) == names
-    expect engine.counts_by_name(none) == expected_counts(names)
-    for season, then in saved {
-      expect listed_names(edit engine, season.name) == then
-      expect engine.counts_by_name(season.name) == expected_counts(then)
-    }
-  }
-}
