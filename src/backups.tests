@@ -84,9 +84,9 @@ fn save_older_store(labels: Labels) {
 }
 
 // What left the store at its starting version.
-type Origin = this_program | before_editions | killed_before_editions
+pub type Origin = this_program | before_editions | killed_before_editions
 
-fn Origin.make_store(self) {
+pub fn Origin.make_store(self) {
   match self {
     :this_program => {
       var pages = pager.open("store", :creating, 2)
@@ -206,14 +206,6 @@ fn expect_one_version() -> Bool {
   }
 
   is_whole
-}
-
-test "a refused init leaves a store from before editions in that format"
-    with Fs, Disk, FileInfo, FileControl = FakeDisk.new(), Random = FakeRandom.new() {
-  Origin.killed_before_editions.make_store()
-  before = (io.read("store/pages"), io.read("store/log"))
-  expect pager.open("store", :creating, 2) fails page_files.OpenError.store_exists
-  expect (io.read("store/pages"), io.read("store/log")) == before
 }
 
 test "all that can be read of a copy is of one version, even after changes to the copy"

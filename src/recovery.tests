@@ -1,6 +1,7 @@
 // These tests open a store whose log an earlier run left.
 import io
 import system { FakeDisk }
+import ./backups { Origin }
 import ./faults { Fault, count_changes }
 import ./page { Damaged }
 import ./page_files { Access }
@@ -119,4 +120,11 @@ test "a log from before stamps, which lacks the first page, is recovered as safe
       }
     }
   }
+}
+
+test "a refused init leaves a store from before editions in that format" {
+  Origin.killed_before_editions.make_store()
+  before = (io.read("store/pages"), io.read("store/log"))
+  expect pager.open("store", :creating, 2) fails page_files.OpenError.store_exists
+  expect (io.read("store/pages"), io.read("store/log")) == before
 }

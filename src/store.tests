@@ -3,7 +3,7 @@ import ./fixtures { Formula, Letter, allowed_from, combinations }
 
 with Fs, Disk, FileInfo, FileControl = FakeDisk.new()
 
-pub const letters: List<Text> = Letter.all.map(letter => Text(letter.name))
+const letters: List<Text> = Letter.all.map(letter => Text(letter.name))
 
 // Returns an open store with these options, which isn't committed yet.
 pub fn new_store(
