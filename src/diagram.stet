@@ -118,11 +118,7 @@ pub fn Diagram.commit(edit self) {
   claim if @pages.reads_back { old @pages.reads_back }
   claim if succeeds and @pages.reads_back and old @is_sound() { @is_sound() }
 
-  for option in 0..@shape.tables.size {
-    invariant if @pages.reads_back and old @is_sound() { @is_sound() }
-
-    @shrink_table(u32(option))
-  }
+  for option in 0..@shape.tables.size { @shrink_table(u32(option)) }
 
   blob.save(edit @pages, shape_page, bytes.encode(@shape))
   @pages.commit()

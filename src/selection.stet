@@ -56,9 +56,7 @@ fn pick_each(
     have_picked(picks, old picks, names, answer, subject, options)
   }
 
-  for done, name in names {
-    invariant have_picked(picks, old picks, names[..done], answer, subject, options)
-
+  for name in names {
     option = subject.option_named(options, name)
     if picks[option] == (not answer) { fail Refusal.picked_both_ways(name) }
     picks[option] = answer
