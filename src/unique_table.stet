@@ -82,6 +82,9 @@ pub fn UniqueTable.shrink(edit self, edit pages: Pager) {
   claim if pages.reads_back { old pages.reads_back }
   claim if succeeds and pages.reads_back and old @is_valid() { @is_valid() and @ids == old @ids }
 
+  // Each commit asks every option's table, and those of unused options have no pages.
+  if @page_numbers.is_empty() { return }
+
   needed = (@size * 3).ceil_div(slots_per_page)
   if needed * 2 <= @page_numbers.size { @resize(edit pages, needed) }
 }
