@@ -29,7 +29,9 @@ pub fn open(head: Header) -> Editions {
   Editions { current: head.edition +% 1, sheets: Map.of_pairs([(page.first, head.links)]) }
 }
 
-pub fn Editions.read(edit self, files: PageFiles, number: page.Number) -> List<u8> {
+// Inlining this keeps `Pager.load` too large to be inlined into every read of a node, which would
+// make those a tenth slower.
+pub inline fn Editions.read(edit self, files: PageFiles, number: page.Number) -> List<u8> {
   if number >= header.max_pages { fail Damaged { what: "there can't be a page {number}" } }
   edition = if @written.has(number) { @current } else { @committed_edition(files, number) }
   read_linked(files, Link { number, edition })

@@ -1,6 +1,5 @@
 // A cache of a fixed number of pages over a store's files, and the allocation of those pages. A
 // transaction may be larger than the cache, since an evicted page goes to the log.
-import hint
 import io
 import ./editions { Editions }
 import ./header { Header }
@@ -134,9 +133,6 @@ fn Pager.find(edit self, number: page.Number) -> Size? {
 }
 
 fn Pager.load(edit self, number: page.Number) -> Size {
-  // With this inside it, `view` is too large to be inlined, and reading nodes is a tenth slower.
-  hint.no_inline()
-
   bytes = @editions.read(@files, number)
   @admit(Frame { number, bytes })
 }
